@@ -1,0 +1,89 @@
+// What the master of ceremonies decides: who takes which place, and who is kept away.
+import json { Json }
+import ./protocol { Ceremony, Court, Day, Place }
+
+// One ceremony's places, by court. A guest who is away keeps his place, which stands empty.
+pub type Lineup { places: [Place; 5], pub readonly away: Court? }
+  claim every a in 0..5 {
+    every b in 0..a { @places[a] != @places[b] }
+  }
+
+pub Lineup is Json
+
+// A guest either takes a place, or is led off to see the peacocks.
+pub type Move = to_place(Court, Place) | to_garden(Court)
+
+pub fn Lineup.new() -> Lineup { Lineup { places: [0, 1, 2, 3, 4], away: none } }
+
+// `order` lists the guests from place 0 to place 4.
+pub fn Lineup.in_order(order: [Court; 5], away: Court? = none) -> Lineup {
+  var lineup = Lineup()
+  for place, guest in order { lineup.apply(:to_place(guest, place)) }
+  lineup.away = away
+  lineup
+}
+
+pub fn Lineup.place_kept_for(self, guest: Court) -> Place { @places[Int(guest)] }
+
+// Returns none for the guest who is away.
+pub fn Lineup.place_of(self, guest: Court) -> Place? {
+  if @away == guest { none } else { @place_kept_for(guest) }
+}
+
+// Whoever had the place gets the mover's old one. The garden takes one guest at a time, so whoever
+// was there comes back.
+pub fn Lineup.apply(edit self, move: Move) {
+  claim match move {
+    :to_place(guest, place) => @place_of(guest) == place
+    :to_garden(guest) => @away == guest and @places == old @places
+  }
+
+  match move {
+    :to_place(guest, place) => {
+      var places = @places
+      if places.find(place) is some(holder) { places[holder] = places[Int(guest)] }
+      places[Int(guest)] = place
+      @places = places
+      if @away == guest { @away = none }
+    }
+    :to_garden(guest) => @away = guest
+  }
+}
+
+// One afternoon. It has a lineup for every ceremony, but only those that its day holds take place.
+pub data Plan { day: Day, lineups: [Lineup; 6] }
+Plan is Json
+
+pub fn Plan.lineup(self, ceremony: Ceremony) -> read Lineup { @lineups[Int(ceremony)] }
+
+// Returns none if the guest is away, or the ceremony isn't held.
+pub fn Plan.place_of(self, ceremony: Ceremony, guest: Court) -> Place? {
+  if @day.holds(ceremony) { @lineup(ceremony).place_of(guest) } else { none }
+}
+
+pub fn Plan.attends(self, ceremony: Ceremony, guest: Court) -> Bool {
+  @place_of(ceremony, guest) is not none
+}
+
+pub fn Plan.apply(edit self, ceremony: Ceremony, move: Move) { @lineups[Int(ceremony)].apply(move) }
+
+// The clerks' draft, which was drawn up with no thought for anybody's feelings.
+pub fn Plan.draft(day: Day) -> Plan {
+  Plan {
+    day,
+    lineups: [
+      Lineup.in_order([:karsk, :lull, :aubrenne, :oum, :hrimm]),
+      Lineup.in_order([:karsk, :hrimm, :aubrenne, :oum, :lull]),
+      Lineup.in_order([:oum, :lull, :karsk, :aubrenne, :hrimm]),
+      Lineup.in_order([:lull, :oum, :karsk, :hrimm, :aubrenne]),
+      Lineup.in_order([:hrimm, :karsk, :oum, :aubrenne, :lull]),
+      Lineup.in_order([:aubrenne, :hrimm, :oum, :karsk, :lull]),
+    ],
+  }
+}
+
+pub proof fn no_place_is_shared(plan: Plan, ceremony: Ceremony, a: Court, b: Court) {
+  claim if a != b and plan.attends(ceremony, a) {
+    plan.place_of(ceremony, a) != plan.place_of(ceremony, b)
+  }
+}
