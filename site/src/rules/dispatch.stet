@@ -1,0 +1,102 @@
+// What an ambassador writes home. He starts from what he witnessed, and can only strike things out.
+import ./customs { custom_of, full_marks }
+import ./plan { Plan }
+import ./protocol { Ceremony, Court, Place }
+import ./ranking { Standing, honor, standing }
+
+// A guest had this place at a ceremony, or was away from it if the place is none.
+pub data Event { ceremony: Ceremony, guest: Court, place: Place? }
+
+pub type Dispatch {
+  pub readonly author: Court,
+  pub readonly events: List<Event>,
+  pub readonly standing: Standing,
+}
+
+spec fn happened(plan: Plan, event: Event) -> Bool {
+  plan.day.holds(event.ceremony)
+    and plan.lineup(event.ceremony).place_of(event.guest) == event.place
+}
+
+pub fn Dispatch.new(plan: Plan, author: Court) -> Dispatch {
+  claim every event in result.events { happened(plan, event) }
+  claim every event in result.events {
+    event.guest == author or plan.attends(event.ceremony, author)
+  }
+
+  claim result.author == author and result.standing == standing(plan, author)
+
+  own_standing = standing(plan, author)
+  events = witnessed(plan, author).filter(event => match own_standing {
+    :below(rival) => is_grievance(plan, author, rival, event)
+    else => is_boast(plan, author, event)
+  })
+
+  Dispatch { author, events, standing: own_standing }
+}
+
+pub fn Dispatch.about(self, ceremony: Ceremony) -> List<Event> {
+  @events.filter(event => event.ceremony == ceremony)
+}
+
+// For each ceremony in which someone did better than the author, the best that anyone did, unless
+// the dispatch owns up to it.
+pub fn left_unsaid(plan: Plan, author: Court) -> List<Event> {
+  claim every event in result { happened(plan, event) }
+
+  told = Dispatch(plan, author).events
+  witnessed(plan, author).filter(event => {
+    worth = honor(plan, author, event.guest, event.ceremony)
+    worth > honor(plan, author, author, event.ceremony)
+      and is_unbeaten(plan, author, event.guest, event.ceremony)
+      and not told.has(event)
+  })
+}
+
+// He knows all about the ceremonies that he attended. Of the others, he only knows that he was
+// away.
+fn witnessed(plan: Plan, author: Court) -> List<Event> {
+  claim every event in result {
+    happened(plan, event) and (event.guest == author or plan.attends(event.ceremony, author))
+  }
+
+  var events = List<Event>()
+  for ceremony in Ceremony.all {
+    if not plan.day.holds(ceremony) { continue }
+    for guest in Court.all {
+      if guest == author or plan.attends(ceremony, author) {
+        events.push(Event { ceremony, guest, place: plan.place_of(ceremony, guest) })
+      }
+    }
+  }
+
+  events
+}
+
+// A slighted ambassador sets his own place beside his rival's, wherever the rival did better.
+fn is_grievance(plan: Plan, author: Court, rival: Court, event: Event) -> Bool {
+  (event.guest == author or event.guest == rival)
+    and honor(plan, author, rival, event.ceremony) > honor(plan, author, author, event.ceremony)
+}
+
+// A contented one tells of the ceremonies that went well for him: his own place, who fared worst,
+// and who was missing. He takes a visit to the peacocks for a compliment.
+fn is_boast(plan: Plan, author: Court, event: Event) -> Bool {
+  own_place = plan.place_of(event.ceremony, author) else return true
+  custom = custom_of(author, event.ceremony) else return false
+  went_well =
+    custom.marks(own_place) >= full_marks - 1 or is_unbeaten(plan, author, author, event.ceremony)
+  went_well
+    and (event.guest == author
+      or event.place is none
+      or worst_placed(plan, author, event.ceremony) == event.guest)
+}
+
+fn is_unbeaten(plan: Plan, judge: Court, guest: Court, ceremony: Ceremony) -> Bool {
+  Court.all.all(other => honor(plan, judge, other, ceremony) <= honor(plan, judge, guest, ceremony))
+}
+
+fn worst_placed(plan: Plan, judge: Court, ceremony: Ceremony) -> Court? {
+  present = Court.all.filter(guest => plan.attends(ceremony, guest))
+  present.min_by(guest => honor(plan, judge, guest, ceremony))
+}
