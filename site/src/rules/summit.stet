@@ -1,0 +1,75 @@
+// The whole visit, from Monday's first plan to Thursday's treaty.
+import json { Json }
+import ./agenda { Agenda }
+import ./plan { Lineup, Plan }
+import ./protocol { Court }
+import ./ranking { slights_nobody, tally }
+import ./replies { agenda_after }
+
+// Replies come in the morning, the ceremonies fill the afternoon, and dispatches leave at night.
+pub type Phase = morning | afternoon | night | signed
+Phase is Json
+
+pub type Summit {
+  pub readonly phase: Phase,
+  pub readonly plan: Plan,
+  pub readonly agenda: Agenda,
+  pub readonly earlier_days: List<Plan>,
+}
+  // The treaty is signed only if nobody counts himself below another.
+  claim if @phase == :signed {
+    has_nobody_below(@plan) and @agenda.is_met(@plan) and @plan.day == :thursday
+  }
+  claim every plan in @earlier_days { has_nobody_below(plan) }
+  claim @plan.day == @agenda.day() and @earlier_days.size == Int(@plan.day)
+
+pub Summit is Json
+
+// This goes over Court.all, and not the type, so that it can be run on a saved summit as it's read.
+spec fn has_nobody_below(plan: Plan) -> Bool {
+  every judge in Court.all {
+    every other in Court.all { tally(plan, judge, other) <= tally(plan, judge, judge) }
+  }
+}
+
+pub fn Summit.new() -> Summit {
+  Summit { phase: :morning, plan: Plan.draft(:monday), agenda: Agenda(:monday), earlier_days: [] }
+}
+
+// Starts the afternoon, or goes back to it before the night's dispatches have been sent.
+pub fn Summit.prepare(edit self) {
+  if @phase != :signed { @phase = :afternoon }
+}
+
+pub fn Summit.arrange(edit self, lineups: [Lineup; 6]) {
+  // Once the dispatches are written, what they describe can't be changed behind their backs.
+  claim if old @phase != :afternoon { identical(self, old self) }
+
+  if @phase == :afternoon { @plan.lineups = lineups }
+}
+
+pub fn Summit.hold_ceremonies(edit self) {
+  if @phase == :afternoon { @phase = :night }
+}
+
+pub fn Summit.is_agreed(self) -> Bool { slights_nobody(@plan) and @agenda.is_met(@plan) }
+
+// Leads to the next morning, or on the last night to the treaty. `seed` settles the courts' whims.
+pub fn Summit.send_dispatches(edit self, seed: Int) {
+  spec may_go_on = old (@phase == :night and has_nobody_below(@plan) and @agenda.is_met(@plan))
+  claim if not may_go_on { identical(self, old self) }
+  claim if may_go_on {
+    if old @plan.day == :thursday { @phase == :signed } else { old @plan.day.next() == @plan.day }
+  }
+
+  if @phase != :night or not @is_agreed() { return }
+  tomorrow = @plan.day.next() else {
+    @phase = :signed
+    return
+  }
+
+  @agenda = agenda_after(@plan, tomorrow, seed)
+  @earlier_days.push(@plan)
+  @plan.day = tomorrow
+  @phase = :morning
+}

@@ -1,0 +1,39 @@
+import ./samples { happy_monday }
+
+fn play_day(edit summit: Summit, plan: Plan, seed: Int) {
+  summit.prepare()
+  summit.arrange(plan.lineups)
+  summit.hold_ceremonies()
+  summit.send_dispatches(seed)
+}
+
+test "each morning brings more demands, and the fourth night brings the treaty" {
+  seed = each(0..20)
+  var summit = Summit()
+  for demand_count in [0, 2, 3, 5] {
+    expect summit.phase == :morning and summit.agenda.demands.size == demand_count
+    play_day(edit summit, copy summit.agenda.solution, seed)
+  }
+
+  expect summit.phase == :signed
+}
+
+test "a slight stops the summit" {
+  var summit = Summit()
+  play_day(edit summit, Plan.draft(:monday), 0)
+  expect summit.phase == :night and summit.plan.day == :monday
+}
+
+test "an unmet demand stops the summit, though everyone comes first" {
+  var summit = Summit()
+  play_day(edit summit, happy_monday(), 0)
+  play_day(edit summit, Agenda(:tuesday).solution, 0)
+  expect slights_nobody(summit.plan)
+  expect summit.phase == :night and summit.plan.day == :tuesday
+}
+
+test "a saved summit reads back, but not with a forged signature" {
+  saved = json.encode(Summit())
+  expect json.try_decode<Summit>(saved) == Summit()
+  expect json.try_decode<Summit>(saved.replace("morning", "signed")) is none
+}
