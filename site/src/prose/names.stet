@@ -1,0 +1,59 @@
+// What everybody and everything is called.
+import ../rules/protocol { Ceremony, Court, Day, Place }
+
+pub table court_name(court: Court) -> Str {
+  :aubrenne => "Aubrenne"
+  :lull     => "Lull"
+  :hrimm    => "Hrimm"
+  :karsk    => "Karsk"
+  :oum      => "Oum"
+}
+
+pub table realm(court: Court) -> Str {
+  :aubrenne => "The Radiant Empire"
+  :lull     => "The Unhurried Republic"
+  :hrimm    => "The Winter Kingdom"
+  :karsk    => "The Iron Marches"
+  :oum      => "The Lowly Abbacy"
+}
+
+pub table ambassador(court: Court) -> Str {
+  :aubrenne => "The Marquis de Vantard"
+  :lull     => "Count Tardivo"
+  :hrimm    => "Jarl Ottar Thawless"
+  :karsk    => "Marshal Brusk"
+  :oum      => "Brother Least"
+}
+
+pub table day_name(day: Day) -> Str {
+  :monday    => "Monday"
+  :tuesday   => "Tuesday"
+  :wednesday => "Wednesday"
+  :thursday  => "Thursday"
+}
+
+// What the courts are to agree on that day.
+pub table business(day: Day) -> Str {
+  :monday    => "the truce"
+  :tuesday   => "the prisoners"
+  :wednesday => "the borders"
+  :thursday  => "the peace"
+}
+
+pub fn ceremony_name(ceremony: Ceremony) -> Text { "the {ceremony.name}" }
+
+pub fn place_name(ceremony: Ceremony, place: Place) -> Text { place_names(ceremony)[place] }
+
+table place_names(ceremony: Ceremony) -> [Str; 5] {
+  :gate     => ["First", "Second", "Third", "Fourth", "Last"]
+  :bows     => ["To the floor", "To the knee", "To the waist", "A nod", "An eyebrow"]
+  :fire     => ["By the fire", "Warm", "Mild", "Chilly", "In the draft"]
+  :gifts    => ["Elephant", "Harp", "Clock", "Cheese", "Thimble"]
+  :toasts   => ["An hour", "Half an hour", "Ten minutes", "A sentence", "A word"]
+  :portrait => ["Far left", "Left", "Center", "Right", "Far right"]
+}
+
+pub fn capitalized(words: Str) -> Text {
+  initial = words.first_bytes(1)
+  initial.upper_ascii() + words[initial.size..]
+}
