@@ -1,5 +1,9 @@
+import ./game
+import ./screens/afternoon { Afternoon }
 import ./screens/opening { Opening }
 
 view Page() {
-  <main class="dark"><Opening/></main>
+  <main class="dark">
+    if game.summit.phase == :morning { <Opening/> } else { <Afternoon key={game.plan.day}/> }
+  </main>
 }

@@ -1,5 +1,6 @@
 // Monday morning, when the master of ceremonies meets the guests.
 import ../art/figures { Figure }
+import ../game
 import ../prose/lore { motto, prize }
 import ../prose/names { court_name, realm }
 import ../rules/customs { custom_of }
@@ -22,6 +23,7 @@ pub view Opening() {
       "You are master of ceremonies to the Duchess of Middling. Stage the visit so that every "
       "ambassador can write home, truthfully, that he was the most important person there."
     </p>
+    <button class="primary" on.click={game.prepare()}>"Receive the ambassadors"</button>
   </footer>
 }
 

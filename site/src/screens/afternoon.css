@@ -1,0 +1,43 @@
+.desk { display: grid; grid-template-columns: minmax(0, 1fr) 23rem; gap: 0.9rem 1.4rem }
+.orders { display: flex; flex-direction: column; gap: 0.55rem }
+h1 { font-size: 1.65rem; line-height: 1.3 }
+
+.ledgers {
+  display: grid;
+  grid-column: 1 / -1;
+  grid-template-columns: repeat(auto-fit, minmax(10.4rem, 1fr));
+  gap: clamp(0.35rem, 1vw, 0.7rem);
+}
+
+.theater :global([role="tablist"]) { gap: 2px; margin: 0; border: 0; box-shadow: none }
+.theater :global([role="tabpanel"]) { margin: 0; padding: 0 }
+
+.theater :global([role="tab"]) {
+  flex: 1;
+  justify-content: center;
+  min-width: 0;
+  height: 2.3rem;
+  padding: 0;
+  border: 0;
+  border-radius: 6px 6px 0 0;
+  background: #0004;
+  color: var(--mist);
+  font-size: clamp(0.85rem, 2vw, 1.1rem);
+}
+
+.theater :global([role="tab"][aria-selected="true"]) {
+  background: var(--gold);
+  box-shadow: none;
+  color: var(--ink);
+  font-weight: 700;
+  outline-color: var(--ink);
+}
+
+/* On a narrow screen, the stage stays in sight while the ledgers scroll under it. */
+@media (max-width: 960px) {
+  .desk { display: flex; flex-direction: column }
+}
+
+@media (max-width: 960px) and (orientation: portrait) {
+  .theater { position: sticky; top: 0; z-index: 5; background: var(--baize); box-shadow: 0 6px 10px #0006 }
+}

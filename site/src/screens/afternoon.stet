@@ -1,0 +1,32 @@
+// The screen on which a day's ceremonies are arranged.
+import widgets/tabs
+import ../game
+import ../prose/names { business, capitalized, day_name }
+import ../rules/protocol { Ceremony, Court }
+import ./ledger { Ledger }
+
+pub view Afternoon() {
+  var ceremony = Ceremony.gate
+
+  <div class="desk">
+    <div class="theater">
+      <tabs.Tabs
+        id="ceremonies"
+        aria-label="Ceremonies"
+        items={game.plan.day.ceremonies()}
+        selected={@ceremony}
+        on.select={@ceremony = value}
+      >
+        view label(item) { {capitalized(item.name)} }
+      </tabs.Tabs>
+    </div>
+    <div class="orders">
+      <h1 id="heading" tabindex="-1">"{day_name(game.plan.day)}: {business(game.plan.day)}"</h1>
+    </div>
+    <div class="ledgers">
+      for judge in Court.all {
+        <Ledger plan={game.plan} judge={judge} on_stage={@ceremony}/>
+      }
+    </div>
+  </div>
+}
