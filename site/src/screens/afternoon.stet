@@ -1,5 +1,6 @@
 // The screen on which a day's ceremonies are arranged.
 import widgets/tabs
+import ../art/scenery { Scenery }
 import ../game
 import ../prose/names { business, capitalized, day_name }
 import ../rules/protocol { Ceremony, Court }
@@ -19,6 +20,7 @@ pub view Afternoon() {
       >
         view label(item) { {capitalized(item.name)} }
       </tabs.Tabs>
+      <tabs.Panel id="ceremonies"><Scenery ceremony={@ceremony}/></tabs.Panel>
     </div>
     <div class="orders">
       <h1 id="heading" tabindex="-1">"{day_name(game.plan.day)}: {business(game.plan.day)}"</h1>
