@@ -1,10 +1,10 @@
 // The screen on which a day's ceremonies are arranged.
 import widgets/tabs
-import ../art/scenery { Scenery }
 import ../game
 import ../prose/names { business, capitalized, day_name }
 import ../rules/protocol { Ceremony, Court }
 import ./ledger { Ledger }
+import ./stage { Stage }
 
 pub view Afternoon() {
   var ceremony = Ceremony.gate
@@ -20,7 +20,9 @@ pub view Afternoon() {
       >
         view label(item) { {capitalized(item.name)} }
       </tabs.Tabs>
-      <tabs.Panel id="ceremonies"><Scenery ceremony={@ceremony}/></tabs.Panel>
+      <tabs.Panel id="ceremonies">
+        <Stage plan={game.plan} ceremony={@ceremony} on.move={game.move(@ceremony, value)}/>
+      </tabs.Panel>
     </div>
     <div class="orders">
       <h1 id="heading" tabindex="-1">"{day_name(game.plan.day)}: {business(game.plan.day)}"</h1>

@@ -1,0 +1,59 @@
+/* Sizes are in hundredths of the stage's width, so that everything scales with the backdrop. */
+#stage {
+  position: relative;
+  container-type: inline-size;
+  overflow: clip;
+  outline: 2px solid var(--gold);
+  -webkit-user-select: none;
+  user-select: none;
+}
+
+.spot { position: absolute; top: 5%; width: 12.5%; min-width: 0; height: 95%; padding: 0; border-radius: 6cqw 6cqw 0 0; translate: -50%; cursor: grab }
+.choosing .spot { cursor: pointer }
+.spot:hover { background: #fff3 }
+.spot[aria-pressed="true"] { background: #fff8 }
+.spot:focus-visible { outline: 3px solid var(--ink); outline-offset: -3px }
+
+.plaque, .worth, .sash { position: absolute; left: 50%; translate: -50%; line-height: 1; text-align: center }
+
+.plaque {
+  bottom: 0.5cqw;
+  width: 94%;
+  padding: 0.4cqw 0;
+  border: 1px solid var(--ink);
+  border-radius: 2px;
+  background: var(--paper);
+  color: var(--ink);
+  font-size: max(1.8cqw, 0.6rem);
+  white-space: normal;
+}
+
+.worth {
+  top: -3%;
+  z-index: 3;
+  padding: 0.25em 0.5em;
+  border: 1px solid var(--paper);
+  border-radius: 1em;
+  background: var(--court-ink);
+  color: white;
+  font-size: max(2cqw, 0.7rem);
+  font-weight: 700;
+}
+
+.actor {
+  position: absolute;
+  bottom: 11%;
+  width: 12%;
+  translate: -50%;
+  pointer-events: none;
+  transition: left 0.45s ease-in-out, transform 0.15s;
+}
+
+.actor.held { z-index: 2; filter: drop-shadow(0 0.8cqw 0.5cqw #0007); transform: translateY(-5%) rotate(-3deg) }
+
+.sash { bottom: -1cqw; padding: 0.15em 0.5em; border-radius: 1em; background: var(--court-ink); color: white; font-size: 1.5cqw }
+
+@container (max-width: 560px) {
+  .sash { bottom: 2cqw; font-size: 0.58rem }
+  .plaque { z-index: 1; bottom: 0; line-height: 0.9 }
+}

@@ -1,0 +1,54 @@
+import test_tabs { BrowserTab, css }
+import ../steps { begin, ledger }
+
+with test_tabs
+
+fn spot_names(tab: BrowserTab) -> Text {
+  List.filled_by(6, i => tab.name_of(css("#spot-{i}"))).join(", ")
+}
+
+const draft_gate =
+  "First: Karsk, Second: Lull, Third: Aubrenne, Fourth: Oum, Last: Hrimm, Peacocks: nobody"
+
+test "choosing a guest shows what each place is worth to him, and choosing a place swaps" {
+  tab = begin()
+  tab.click("Second: Lull")
+  expect tab.texts(css(".worth")) == ["+0", "+2", "+4", "+6", "+8"]
+  tab.click("Last: Hrimm")
+  expect spot_names(tab)
+    == "First: Karsk, Second: Hrimm, Third: Aubrenne, Fourth: Oum, Last: Lull, Peacocks: nobody"
+  expect tab.attribute(css("#actor-lull"), "style") == "left: 71.5%;"
+  expect ledger(tab, :lull) == "Lull 11, Oum 10, Aubrenne 5, Hrimm 2, Karsk 2"
+  tab.reload()
+  expect tab.is_visible("Last: Lull")
+}
+
+test "a guest among the peacocks neither counts the ceremony nor is counted in it" {
+  tab = begin()
+  tab.click("Second: Lull")
+  tab.click("Peacocks: nobody")
+  expect ledger(tab, :lull) == "Oum 4, Lull 3, Karsk 2, Aubrenne 1, Hrimm 0"
+  expect ledger(tab, :karsk) == "Karsk 12, Aubrenne 6, Hrimm 3, Oum 3, Lull 0"
+  expect tab.texts(css(".missed")) == ["The last arrival unseen"]
+  tab.click("Peacocks: Lull")
+  tab.click("Second: nobody")
+  expect spot_names(tab) == draft_gate
+}
+
+test "a guest is let go by a second click, by Escape, or by a change of scene" {
+  tab = begin()
+  tab.click("Second: Lull")
+  expect tab.count(css(".held")) == 1
+  match each(0..3) {
+    0 => tab.click("Second: Lull")
+    1 => tab.press("escape")
+    else => {
+      tab.click("Bows")
+      tab.click("Gate")
+    }
+  }
+
+  expect tab.count(css(".held")) == 0
+  tab.click("Last: Hrimm")
+  expect spot_names(tab) == draft_gate
+}
