@@ -10,7 +10,7 @@
 
 .spot { position: absolute; top: 5%; width: 12.5%; min-width: 0; height: 95%; padding: 0; border-radius: 6cqw 6cqw 0 0; translate: -50%; cursor: grab }
 .choosing .spot { cursor: pointer }
-.spot:hover { background: #fff3 }
+.spot.target { background: #fff5 }
 .spot[aria-pressed="true"] { background: #fff8 }
 .spot:focus-visible { outline: 3px solid var(--ink); outline-offset: -3px }
 
@@ -50,10 +50,15 @@
 }
 
 .actor.held { z-index: 2; filter: drop-shadow(0 0.8cqw 0.5cqw #0007); transform: translateY(-5%) rotate(-3deg) }
+.actor.dragged { transition: transform 0.15s }
 
 .sash { bottom: -1cqw; padding: 0.15em 0.5em; border-radius: 1em; background: var(--court-ink); color: white; font-size: 1.5cqw }
 
 @container (max-width: 560px) {
   .sash { bottom: 2cqw; font-size: 0.58rem }
   .plaque { z-index: 1; bottom: 0; line-height: 0.9 }
+}
+
+@media (hover: hover) {
+  .spot:hover { background: #fff4 }
 }

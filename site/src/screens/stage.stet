@@ -1,5 +1,8 @@
 // One ceremony, with its guests. The spots are buttons that stay put, and the figures glide over
 // them, so the keyboard's focus never jumps.
+import browser
+import page
+import extra/sortable/dragging { Point }
 import ../art/figures { Figure }
 import ../art/scenery { Scenery, garden_x, place_x, stage_width }
 import ../prose/names { court_name, place_name }
@@ -26,14 +29,60 @@ fn spot_of(plan: Plan, ceremony: Ceremony, guest: Court) -> Spot {
   if plan.place_of(ceremony, guest) is some(place) { :place(place) } else { :garden }
 }
 
+// A point in the window, as percentages of the stage's width and height.
+fn on_stage(pointer: Point) -> Point? {
+  stage = try page.rect("#stage")
+  Point {
+    x: 100.0 * (pointer.x - stage.x) / stage.width,
+    y: 100.0 * (pointer.y - stage.y) / stage.height,
+  }
+}
+
+// Returns none for a point that's off the stage.
+fn spot_nearest(point: Point) -> Spot? {
+  if not (0.0 <= point.x <= 100.0 and 0.0 <= point.y <= 100.0) { return none }
+  spots.min_by(spot => (spot.left() - point.x).abs())
+}
+
 pub view Stage(plan: Plan, ceremony: Ceremony, on.move: Move) {
+  var frame: HTMLElement? = none
   var held: Court? = none
+  var dragged_to: Point? = none
+  live target = if @dragged_to is some(point) { spot_nearest(point) } else { none }
+  live drag = dragging.drag<Court>(
+    on.lift: lift(value),
+    on.follow: follow(),
+    on.drop: drop(),
+    on.cancel: let_go(),
+  )
 
   // Nobody stays in hand when the scene changes under him.
-  task let_go {
+  task watch_scene {
     restart on plan, ceremony
 
+    let_go()
+  }
+
+  fn let_go() {
     @held = none
+    @dragged_to = none
+  }
+
+  fn lift(guest: Court) {
+    @held = guest
+
+    // Without this, putting him back where he was would count as a click, and pick him up again.
+    if @frame is some(frame) { @drag.capture_in(frame) }
+
+    // A quick flick may have no move but the one that lifts him.
+    follow()
+  }
+
+  fn follow() { @dragged_to = on_stage(@drag.pointer) }
+
+  fn drop() {
+    if @target is some(spot) { put_down(spot) }
+    let_go()
   }
 
   fn put_down(spot: Spot) {
@@ -42,7 +91,13 @@ pub view Stage(plan: Plan, ceremony: Ceremony, on.move: Move) {
     on.move(if spot is :place(place) { :to_place(guest, place) } else { :to_garden(guest) })
   }
 
-  <div id="stage" class.choosing={@held is not none} on.keydown.escape={@held = none}>
+  <div
+    id="stage"
+    on.mount={@frame = element}
+    class.choosing={@held is not none}
+    on.keydown.escape={let_go()}
+    on.touchmove={if @drag.is_lifted { event.prevent_default() }}
+  >
     <Scenery ceremony={ceremony}/>
     for index, spot in spots key index {
       occupant = Court.all.first_where(guest => spot_of(plan, ceremony, guest) == spot)
@@ -50,9 +105,11 @@ pub view Stage(plan: Plan, ceremony: Ceremony, on.move: Move) {
       <button
         id="spot-{index}"
         class="plain spot"
+        class.target={@target == spot}
         style.left="{spot.left()}%"
         aria-label="{spot.label(ceremony)}: {occupant_name}"
         aria-pressed={occupant is not none and occupant == @held}
+        on.pointerdown={if occupant is some(guest) { @drag.begin(guest, event.handle) }}
         on.click={if @held is none { @held = occupant } else { put_down(spot) }}
       >
         if @held is some(guest)
@@ -64,11 +121,13 @@ pub view Stage(plan: Plan, ceremony: Ceremony, on.move: Move) {
       </button>
     }
     for guest in Court.all {
+      pointer = if @held == guest { @dragged_to } else { none }
       <div
         id="actor-{guest.name}"
         class="actor {guest.name}"
         class.held={@held == guest}
-        style.left="{spot_of(plan, ceremony, guest).left()}%"
+        class.dragged={pointer is not none}
+        style.left="{pointer?.x else spot_of(plan, ceremony, guest).left()}%"
         aria-hidden="true"
       >
         <Figure court={guest} standing={standing(plan, guest)}/>

@@ -52,3 +52,27 @@ test "a guest is let go by a second click, by Escape, or by a change of scene" {
   tab.click("Last: Hrimm")
   expect spot_names(tab) == draft_gate
 }
+
+test "dragging a guest swaps him, and leaves nobody in hand" {
+  tab = begin()
+  tab.drag("Second: Lull", "Last: Hrimm")
+  expect tab.is_visible("Last: Lull") and tab.is_visible("Second: Hrimm")
+  expect tab.count(css(".held")) == 0
+}
+
+test "a drag changes nothing if it ends off the stage, where it began, or by Escape" {
+  tab = begin()
+  tab.point_at("Second: Lull", 20.0, 200.0)
+  tab.pointer_down()
+  tab.point_at("Last: Hrimm", 20.0, 200.0)
+  expect tab.count(css(".dragged")) == 1
+  match each(0..3) {
+    0 => tab.point_at(css("#ledger-karsk"), 20.0, 50.0)
+    1 => tab.point_at("Second: Lull", 40.0, 200.0)
+    else => tab.press("escape")
+  }
+
+  tab.pointer_up()
+  expect spot_names(tab) == draft_gate
+  expect tab.count(css(".held")) == 0
+}
