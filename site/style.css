@@ -32,6 +32,8 @@ body {
   color: var(--paper);
 }
 
+body:has(.phase-night) { background: radial-gradient(70rem 36rem at 50% 0, #3a3358, transparent) no-repeat #161728 }
+
 main {
   max-width: 82rem;
   margin: 0 auto;
@@ -44,11 +46,13 @@ h1, h2, h3, p, figure { margin: 0 }
 h1, h2, h3 { letter-spacing: 0 }
 ul, ol { margin: 0; padding: 0; list-style: none }
 li { margin: 0 }
-#heading { outline: none }
+#heading { outline: none; scroll-margin-top: 100vh }
 
 .eyebrow { color: var(--gold); font-size: 0.8rem; letter-spacing: 0.18em; text-transform: uppercase }
 .lede { max-width: 44rem; color: var(--mist); font-size: 1.15rem; line-height: 1.4; text-wrap: balance }
 .paper { border-radius: 3px; background: var(--paper); box-shadow: 0 4px 14px #0005; color: var(--ink) }
+.good { color: var(--good) }
+.bad { color: var(--bad) }
 
 button.primary {
   height: auto;

@@ -1,9 +1,14 @@
 import ./game
 import ./screens/afternoon { Afternoon }
+import ./screens/night { Night }
 import ./screens/opening { Opening }
 
 view Page() {
-  <main class="dark">
-    if game.summit.phase == :morning { <Opening/> } else { <Afternoon key={game.plan.day}/> }
+  <main class="dark phase-{game.summit.phase.name}">
+    match game.summit.phase {
+      :afternoon => <Afternoon key={game.plan.day}/>
+      :night => <Night/>
+      else => <Opening/>
+    }
   </main>
 }

@@ -20,5 +20,19 @@ pub fn move(ceremony: Ceremony, change: Move) {
   @saved.change(it => it.arrange(lineups))
 }
 
-// Moving the focus brings a new screen's top into view, and has a screen reader announce it.
-fn turn_page() { Window.focus("heading") }
+pub fn hold_ceremonies() {
+  @saved.change(it => it.hold_ceremonies())
+  turn_page()
+}
+
+pub fn send_dispatches() {
+  seed = Random.below(1_000_000)
+  @saved.change(it => it.send_dispatches(seed))
+  turn_page()
+}
+
+// Shows a new screen from its top, and has a screen reader announce it.
+fn turn_page() {
+  Window.focus("heading")
+  Window.scroll_to("heading")
+}

@@ -14,3 +14,16 @@ pub fn ledger(tab: BrowserTab, judge: Court) -> Text {
   tallies = tab.texts(css("#ledger-{judge.name} .tally"))
   List.filled_by(guests.size, i => "{guests[i]} {tallies[i]}").join(", ")
 }
+
+pub fn swap(tab: BrowserTab, ceremony: Str, from: Str, to: Str) {
+  tab.click(ceremony)
+  tab.click(from)
+  tab.click(to)
+}
+
+pub fn please_everyone_on_monday(tab: BrowserTab) {
+  swap(tab, "Gate", "Second: Lull", "Last: Hrimm")
+  swap(tab, "Bows", "To the waist: Aubrenne", "To the floor: Karsk")
+  swap(tab, "Bows", "A nod: Oum", "An eyebrow: Lull")
+  swap(tab, "Fire", "In the draft: Hrimm", "By the fire: Oum")
+}

@@ -26,6 +26,7 @@ pub view Afternoon() {
     </div>
     <div class="orders">
       <h1 id="heading" tabindex="-1">"{day_name(game.plan.day)}: {business(game.plan.day)}"</h1>
+      <button class="primary" on.click={game.hold_ceremonies()}>"Hold the ceremonies"</button>
     </div>
     <div class="ledgers">
       for judge in Court.all {

@@ -20,9 +20,7 @@ h2 { color: var(--court-ink); font-size: 1.3em; line-height: 1.1 }
 }
 
 .verdict { font-weight: 700 }
-.first { color: var(--good) }
 .level { color: var(--level) }
-.below { color: var(--bad) }
 
 .customs li { display: flex; justify-content: space-between; margin: 0 -0.3rem; padding: 0 0.3rem; border-radius: 3px; color: var(--faded) }
 .customs .current { background: color-mix(in srgb, var(--court) 22%, var(--paper)); color: var(--ink) }

@@ -11,20 +11,12 @@ import ../rules/ranking { Standing, honor, ranking, standing, tally }
 const percent_per_honor = 5
 
 pub view Ledger(plan: Plan, judge: Court, on_stage: Ceremony) {
-  own_standing = standing(plan, judge)
-
   <section
     id="ledger-{judge.name}"
     class="paper {judge.name}"
     aria-label="How {court_name(judge)} counts"
   >
-    <header>
-      <div class="cameo"><Figure court={judge} standing={own_standing} is_bust/></div>
-      <div>
-        <h2>{court_name(judge)}</h2>
-        <Verdict standing={own_standing}/>
-      </div>
-    </header>
+    <Nameplate court={judge} standing={standing(plan, judge)}/>
     <Customs plan={plan} judge={judge} on_stage={on_stage}/>
     <ol class="ranking" aria-label="His ranking">
       for guest in ranking(plan, judge) {
@@ -37,11 +29,21 @@ pub view Ledger(plan: Plan, judge: Court, on_stage: Ceremony) {
   </section>
 }
 
-pub view Verdict(standing: Standing) {
+pub view Nameplate(court: Court, standing: Standing) {
+  <header>
+    <div class="cameo"><Figure court={court} standing={standing} is_bust/></div>
+    <div>
+      <h2>{court_name(court)}</h2>
+      <Verdict standing={standing}/>
+    </div>
+  </header>
+}
+
+view Verdict(standing: Standing) {
   match standing {
-    :first => <p class="verdict first">"Counts himself first"</p>
+    :first => <p class="verdict good">"Counts himself first"</p>
     :level_with(rival) => <p class="verdict level">"Level with {court_name(rival)}"</p>
-    :below(rival) => <p class="verdict below">"Below {court_name(rival)}!"</p>
+    :below(rival) => <p class="verdict bad">"Below {court_name(rival)}!"</p>
   }
 }
 

@@ -1,0 +1,50 @@
+import test_tabs { css }
+import ../steps { begin, please_everyone_on_monday, swap }
+
+with test_tabs
+
+test "a good Monday sends home five boasts" {
+  tab = begin()
+  please_everyone_on_monday(tab)
+  tab.click("Hold the ceremonies")
+  expect tab.texts(css("h1")) == ["Everyone came first"]
+  expect tab.is_focused(css("h1"))
+  expect tab.texts(css("#letter-lull .news")) == [
+    "I arrived last, while Karsk arrived first.",
+    "I sat second from the fire, while Oum sat in the draft. The best seat is the one in which a man can doze.",
+  ]
+  expect tab.texts(css("#letter-lull .margin"))
+    == ["He does not mention that Hrimm sat nearest the fire."]
+  expect tab.texts(css(".conclusion"))
+      .count(line => line.contains("I was the most important person there"))
+    == 5
+  expect tab.is_visible("Send the couriers")
+}
+
+test "an ambassador who saw nothing that he counts will sign, but doesn't claim to be first" {
+  tab = begin()
+  please_everyone_on_monday(tab)
+  swap(tab, "Bows", "To the floor: Aubrenne", "Peacocks: nobody")
+  tab.click("Hold the ceremonies")
+  expect tab.texts(css("h1")) == ["Nobody came second"]
+  expect tab.texts(css("#letter-aubrenne .news"))
+    == ["During the bows, I alone was shown the peacocks."]
+  expect tab.has_text(css("#letter-aubrenne .conclusion"), "Nobody was put above me")
+  expect tab.has_text(css("#letter-oum"), "Aubrenne was nowhere to be seen")
+  expect tab.is_visible("Send the couriers")
+}
+
+test "angry dispatches can't be sent, and the day is staged again as it was left" {
+  tab = begin()
+  swap(tab, "Gate", "Second: Lull", "Last: Hrimm")
+  tab.click("Hold the ceremonies")
+  expect tab.texts(css("h1")) == ["This would mean war"]
+  expect tab.has_text(
+    css("#letter-aubrenne"),
+    "I received a bow to the waist, while Karsk received a bow to the floor.",
+  )
+  expect tab.has_text(css("#letter-aubrenne .conclusion"), "ranked beneath Karsk")
+  expect not tab.is_visible("Send the couriers")
+  tab.click("Stage the day again")
+  expect tab.is_visible("Last: Lull")
+}
