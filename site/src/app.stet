@@ -1,11 +1,15 @@
 import ./game
 import ./screens/afternoon { Afternoon }
+import ./screens/morning { Morning }
 import ./screens/night { Night }
 import ./screens/opening { Opening }
 
 view Page() {
   <main class="dark phase-{game.summit.phase.name}">
     match game.summit.phase {
+      :morning if game.summit.earlier_days.last() is some(yesterday) => <Morning
+        yesterday={yesterday}
+      />
       :afternoon => <Afternoon key={game.plan.day}/>
       :night => <Night/>
       else => <Opening/>

@@ -27,3 +27,11 @@ pub fn please_everyone_on_monday(tab: BrowserTab) {
   swap(tab, "Bows", "A nod: Oum", "An eyebrow: Lull")
   swap(tab, "Fire", "In the draft: Hrimm", "By the fire: Oum")
 }
+
+pub fn reach_tuesday() -> BrowserTab {
+  tab = begin()
+  please_everyone_on_monday(tab)
+  tab.click("Hold the ceremonies")
+  tab.click("Send the couriers")
+  tab
+}

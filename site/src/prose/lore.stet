@@ -56,3 +56,12 @@ claim every court: Court {
     (maxim(court, ceremony) is none) == (custom_of(court, ceremony) is none)
   }
 }
+
+pub table ceremony_brief(ceremony: Ceremony) -> Str {
+  :gate     => "The gate takes one carriage at a time."
+  :bows     => "The Duchess has five bows in her, and no two alike."
+  :fire     => "The hall has one fire, and a door that will not shut."
+  :gifts    => "The treasury can spare five gifts a day, of rather different sizes."
+  :toasts   => "The Duchess gives five toasts, and tires as she goes."
+  :portrait => "The painter regrets that a picture has only one center."
+}

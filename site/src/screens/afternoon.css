@@ -1,6 +1,9 @@
 .desk { display: grid; grid-template-columns: minmax(0, 1fr) 23rem; gap: 0.9rem 1.4rem }
 .orders { display: flex; flex-direction: column; gap: 0.55rem }
 h1 { font-size: 1.65rem; line-height: 1.3 }
+.brief { min-height: 2.4em; color: var(--gold); font-style: italic; line-height: 1.2 }
+.instructions { display: grid; gap: 0.5rem; color: var(--mist); line-height: 1.25 }
+.instructions strong { color: var(--paper) }
 
 .ledgers {
   display: grid;
