@@ -64,6 +64,9 @@ button.primary {
 }
 
 button.primary:hover { background: #f0cd6e }
+button.ghost { color: var(--paper); font-size: 1rem }
+button.ghost:hover { background: #fff2 }
+dialog { border: 1px solid var(--gold); background: var(--baize); color: var(--paper) }
 
 /* Every drawing has the same pen. */
 .ink { stroke: var(--ink); stroke-width: 1.8; stroke-linecap: round; stroke-linejoin: round }

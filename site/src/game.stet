@@ -1,23 +1,51 @@
 // The summit that's being played, which is kept in the browser.
 import storage
-import ./rules/plan { Move }
+import extra/undo { History }
+import ./rules/plan { Lineup, Move }
 import ./rules/protocol { Ceremony }
 import ./rules/summit { Summit }
 
-live saved = storage.slot("summit", Summit())
+// Undo brings back the scene as well, so that what it changes is in sight.
+data Snapshot { ceremony: Ceremony, lineups: [Lineup; 6] }
+
+var history = History<Snapshot>.new()
+var chosen_ceremony = Ceremony.gate
+live saved = storage.slot("summit", Summit(), on.outside_change: @history.clear())
 
 pub live summit = @saved.value
 pub live plan = @summit.plan
+pub live can_undo = @history.can_undo()
+
+// Another tab may have gone back to a day that doesn't hold the chosen ceremony.
+pub live on_stage = if @plan.day.holds(@chosen_ceremony) { @chosen_ceremony } else { Ceremony.gate }
+
+pub fn show(ceremony: Ceremony) { @chosen_ceremony = ceremony }
+
+pub fn move(change: Move) {
+  var lineup = copy @plan.lineup(@on_stage)
+  lineup.apply(change)
+  restage(lineup)
+}
+
+// Replaces the lineup of the ceremony that's on the stage.
+pub fn restage(lineup: Lineup) {
+  if lineup == @plan.lineup(@on_stage) { return }
+  @history.record(snapshot())
+  var lineups = copy @plan.lineups
+  lineups[Int(@on_stage)] = lineup
+  @saved.change(it => it.arrange(lineups))
+}
+
+pub fn take_back() {
+  var restored = snapshot()
+  if not @history.undo(edit restored) { return }
+  @chosen_ceremony = restored.ceremony
+  @saved.change(it => it.arrange(restored.lineups))
+}
 
 pub fn prepare() {
   @saved.change(it => it.prepare())
   turn_page()
-}
-
-pub fn move(ceremony: Ceremony, change: Move) {
-  var lineups = copy @plan.lineups
-  lineups[Int(ceremony)].apply(change)
-  @saved.change(it => it.arrange(lineups))
 }
 
 pub fn hold_ceremonies() {
@@ -28,6 +56,14 @@ pub fn hold_ceremonies() {
 pub fn send_dispatches() {
   seed = Random.below(1_000_000)
   @saved.change(it => it.send_dispatches(seed))
+  begin_day()
+}
+
+fn snapshot() -> Snapshot { Snapshot { ceremony: @on_stage, lineups: @plan.lineups } }
+
+fn begin_day() {
+  @history.clear()
+  @chosen_ceremony = :gate
   turn_page()
 }
 

@@ -35,3 +35,11 @@ pub fn reach_tuesday() -> BrowserTab {
   tab.click("Send the couriers")
   tab
 }
+
+pub fn follow_advice(tab: BrowserTab) {
+  for ceremony in tab.texts(css("[role=tab]")) {
+    tab.click(ceremony)
+    tab.click("Ask the old chamberlain")
+    tab.click("Arrange it so")
+  }
+}

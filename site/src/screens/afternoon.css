@@ -4,6 +4,8 @@ h1 { font-size: 1.65rem; line-height: 1.3 }
 .brief { min-height: 2.4em; color: var(--gold); font-style: italic; line-height: 1.2 }
 .instructions { display: grid; gap: 0.5rem; color: var(--mist); line-height: 1.25 }
 .instructions strong { color: var(--paper) }
+.controls { display: flex; flex-wrap: wrap; justify-content: space-between; gap: 0.3rem; margin-top: auto }
+.controls .primary { width: 100% }
 
 .ledgers {
   display: grid;

@@ -1,44 +1,72 @@
 // The screen on which a day's ceremonies are arranged.
+import icons { Icon }
 import widgets/tabs
 import ../game
 import ../prose/lore { ceremony_brief }
 import ../prose/names { business, capitalized, day_name }
-import ../rules/protocol { Ceremony, Court }
+import ../rules/protocol { Court }
+import ./advice { Advice }
 import ./checklist { Checklist }
 import ./ledger { Ledger }
 import ./stage { Stage }
 
 pub view Afternoon() {
-  var ceremony = Ceremony.gate
-
   <div class="desk">
     <div class="theater">
       <tabs.Tabs
         id="ceremonies"
         aria-label="Ceremonies"
         items={game.plan.day.ceremonies()}
-        selected={@ceremony}
-        on.select={@ceremony = value}
+        selected={game.on_stage}
+        on.select={game.show(value)}
       >
         view label(item) { {capitalized(item.name)} }
       </tabs.Tabs>
       <tabs.Panel id="ceremonies">
-        <Stage plan={game.plan} ceremony={@ceremony} on.move={game.move(@ceremony, value)}/>
+        <Stage plan={game.plan} ceremony={game.on_stage} on.move={game.move(value)}/>
       </tabs.Panel>
     </div>
     <div class="orders">
       <h1 id="heading" tabindex="-1">"{day_name(game.plan.day)}: {business(game.plan.day)}"</h1>
-      <p class="brief">{ceremony_brief(@ceremony)}</p>
+      <p class="brief">{ceremony_brief(game.on_stage)}</p>
       if game.plan.day == :monday { <Instructions/> }
       <Checklist plan={game.plan} demands={game.summit.agenda.demands}/>
-      <button class="primary" on.click={game.hold_ceremonies()}>"Hold the ceremonies"</button>
+      <Controls/>
     </div>
     <div class="ledgers">
       for judge in Court.all {
-        <Ledger plan={game.plan} judge={judge} on_stage={@ceremony}/>
+        <Ledger plan={game.plan} judge={judge} on_stage={game.on_stage}/>
       }
     </div>
   </div>
+}
+
+view Controls() {
+  var is_asking = false
+  live advised = game.summit.agenda.solution.lineup(game.on_stage)
+
+  fn accept_advice() {
+    game.restage(@advised)
+    @is_asking = false
+  }
+
+  <div class="controls">
+    <button class="ghost" disabled={not game.can_undo} on.click={game.take_back()}>
+      <Icon name={icons.undo_2}/>"Undo"
+    </button>
+    <button class="ghost" on.click={@is_asking = true}>
+      <Icon name={icons.bell}/>"Ask the old chamberlain"
+    </button>
+    <button class="primary" on.click={game.hold_ceremonies()}>"Hold the ceremonies"</button>
+  </div>
+  if @is_asking {
+    <Advice
+      ceremony={game.on_stage}
+      lineup={@advised}
+      on.accept={accept_advice()}
+      on.close={@is_asking = false}
+    />
+  }
 }
 
 view Instructions() {
