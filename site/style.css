@@ -77,3 +77,10 @@ dialog { border: 1px solid var(--gold); background: var(--baize); color: var(--p
 @media (prefers-reduced-motion: reduce) {
   *, ::before, ::after { animation: none !important; transition: none !important }
 }
+
+@media print {
+  body { background: none }
+  body, .lede, .eyebrow { color: var(--ink) }
+  .paper { box-shadow: none }
+  button { display: none }
+}

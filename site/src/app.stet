@@ -1,5 +1,6 @@
 import ./game
 import ./screens/afternoon { Afternoon }
+import ./screens/ending { Ending }
 import ./screens/morning { Morning }
 import ./screens/night { Night }
 import ./screens/opening { Opening }
@@ -10,9 +11,10 @@ view Page() {
       :morning if game.summit.earlier_days.last() is some(yesterday) => <Morning
         yesterday={yesterday}
       />
+      :morning => <Opening/>
       :afternoon => <Afternoon key={game.plan.day}/>
       :night => <Night/>
-      else => <Opening/>
+      :signed => <Ending summit={game.summit}/>
     }
   </main>
 }

@@ -1,0 +1,70 @@
+import json
+import test_tabs { BrowserTab, css, open_tab }
+import ../rules/agenda { Agenda }
+import ../steps { begin, follow_advice }
+
+with test_tabs
+
+// Opens the ending of a summit at which nothing was demanded.
+fn open_signed(thursday: Plan) -> BrowserTab {
+  earlier = [Agenda(:monday).solution, Agenda(:tuesday).solution, Agenda(:wednesday).solution]
+  saved = `{"phase":"signed","plan":`
+    + json.encode(thursday)
+    + `,"agenda":`
+    + json.encode(Agenda(:thursday))
+    + `,"earlier_days":`
+    + json.encode(earlier)
+    + `}`
+  tab = open_tab("/")
+  tab.store(:local, "summit", saved)
+  tab
+}
+
+test "four days played through end in five histories, each won by its own court" {
+  set_time_limit(2m)
+  tab = begin()
+  for _ in 0..3 {
+    follow_advice(tab)
+    tab.click("Hold the ceremonies")
+    tab.click("Send the couriers")
+    tab.click("Prepare the afternoon")
+  }
+
+  follow_advice(tab)
+  tab.click("Hold the ceremonies")
+  tab.click("Sign the treaty")
+  expect tab.has_text(css(".lede"), "first on 4 of your 4 afternoons")
+  for court in Court.all {
+    expect tab.has_text(css("#history-{court.name}"), "{court_name(court)} won the war")
+  }
+}
+
+test "a history's facts and picture come from Thursday as it was staged" {
+  tab = open_signed(Agenda(:thursday).solution)
+  expect tab.has_text(
+    css("#history-hrimm .evidence"),
+    "Ottar was given a harp, while Oum was given a thimble.",
+  )
+  expect tab.texts(css("#history-hrimm figcaption"))
+    == ["The signatories, drawn to scale: Hrimm 18, Karsk 12, Aubrenne 9, Lull 8, Oum 3."]
+  expect tab.attribute(css("#history-hrimm .plate div:has(.hrimm)"), "style") == "flex-grow: 16;"
+  expect tab.attribute(css("#history-hrimm .plate div:has(.karsk)"), "style") == "flex-grow: 7;"
+  expect tab.texts(css(".entry"))[0]
+    == "The gate. Karsk arrived first; Hrimm arrived second; Aubrenne arrived third; Oum arrived last but one; Lull arrived last."
+  expect tab.count(css(".footnote")) == 0
+}
+
+test "a tie is signed, and is explained away in a footnote" {
+  var plan = Agenda(:thursday).solution
+  for ceremony in [Ceremony.bows, :gifts, :toasts, :portrait] {
+    plan.apply(ceremony, :to_garden(:aubrenne))
+  }
+
+  tab = open_signed(plan)
+  expect tab.has_text(css(".lede"), "first on 3 of your 4 afternoons")
+  expect tab.has_text(css("#history-aubrenne .footnote"), "ranks Lull as his equal")
+}
+
+test "a saved treaty that slights someone isn't believed" {
+  expect open_signed(Plan.draft(:thursday)).is_visible("Receive the ambassadors")
+}
