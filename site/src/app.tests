@@ -1,4 +1,5 @@
 import test_tabs { css, open_tab }
+import ./steps { reach_tuesday }
 
 with test_tabs
 
@@ -10,4 +11,15 @@ test "the opening introduces each court by its chief custom" {
     "Prizes the first arrival",
     "Prizes the slightest bow",
   ]
+}
+
+test "starting over asks first, and then forgets everything" {
+  tab = reach_tuesday()
+  tab.click("Start over")
+  tab.click("Cancel")
+  expect tab.texts(css("[aria-current=true]")) == ["Tuesday"]
+  tab.click("Start over")
+  tab.click("Begin again")
+  tab.click("Receive the ambassadors")
+  expect tab.is_visible("Second: Lull") and tab.is_disabled("Undo")
 }

@@ -59,6 +59,11 @@ pub fn send_dispatches() {
   begin_day()
 }
 
+pub fn start_over() {
+  @saved.set(Summit())
+  begin_day()
+}
+
 fn snapshot() -> Snapshot { Snapshot { ceremony: @on_stage, lineups: @plan.lineups } }
 
 fn begin_day() {
