@@ -21,5 +21,5 @@ test "starting over asks first, and then forgets everything" {
   tab.click("Start over")
   tab.click("Begin again")
   tab.click("Receive the ambassadors")
-  expect tab.is_visible("Second: Lull") and tab.is_disabled("Undo")
+  expect tab.is_visible("Early: Lull") and tab.is_disabled("Undo")
 }

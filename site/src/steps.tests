@@ -22,7 +22,7 @@ pub fn swap(tab: BrowserTab, ceremony: Str, from: Str, to: Str) {
 }
 
 pub fn please_everyone_on_monday(tab: BrowserTab) {
-  swap(tab, "Gate", "Second: Lull", "Last: Hrimm")
+  swap(tab, "Gate", "Early: Lull", "Last: Hrimm")
   swap(tab, "Bows", "To the waist: Aubrenne", "To the floor: Karsk")
   swap(tab, "Bows", "A nod: Oum", "An eyebrow: Lull")
   swap(tab, "Fire", "In the draft: Hrimm", "By the fire: Oum")

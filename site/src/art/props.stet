@@ -4,7 +4,7 @@ import ../rules/protocol { Ceremony, Place }
 
 pub view Prop(ceremony: Ceremony, place: Place) {
   match ceremony {
-    :gate => <ArrivalClock minutes={place * 12}/>
+    :gate => <ArrivalClock minutes={40 + place * 10}/>
     :bows => <Duchess bend={[112, 82, 52, 18, 0][place]}/>
     :fire => <Thermometer warmth={4 - place}/>
     :gifts => <Gift place={place}/>
@@ -13,6 +13,7 @@ pub view Prop(ceremony: Ceremony, place: Place) {
   }
 }
 
+// `minutes` counts from two o'clock. The guests were invited for three.
 view ArrivalClock(minutes: Int) {
   <g transform="translate(0 -36)">
     <circle r="27" fill="#e2b64f"/>

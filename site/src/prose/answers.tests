@@ -15,7 +15,8 @@ test "each kind of demand says what would meet it" {
 test "a court complains of silence only if the dispatch was silent" {
   demand = Demand { court: :lull, ceremony: :fire, wish: :best_place }
   var plan = happy_monday()
-  expect grounds(demand, plan) == "But by your own account, the fire left room for improvement."
+  expect grounds(demand, plan)
+    == "But by your own account, the fireside tea left room for improvement."
   plan.apply(:fire, :to_place(:lull, 3))
-  expect grounds(demand, plan) == "But you are strangely silent about the fire."
+  expect grounds(demand, plan) == "But you are strangely silent about the fireside tea."
 }

@@ -11,7 +11,10 @@ pub fn account(dispatch: Dispatch, ceremony: Ceremony, subject: Str) -> Text? {
     return "During {ceremony_name(ceremony)}, {subject} alone was shown the peacocks."
   }
 
-  others = events.filter(event => event.guest != dispatch.author).map(clause)
+  others = events
+    .filter(event => event.guest != dispatch.author)
+    .sorted_by(event => event.place is none)
+    .map(clause)
   contrast = if others.is_empty() { "" } else { ", while {others.join(" and ")}" }
   "{subject} {deed(own)}{contrast}."
 }
@@ -23,10 +26,11 @@ fn deed(event: Event) -> Text {
   deeds(event.ceremony)[place]
 }
 
+// Each has to stay true when another place stands empty, so none is like "arrived second".
 table deeds(ceremony: Ceremony) -> [Str; 5] {
-  :gate     => ["arrived first", "arrived second", "arrived third", "arrived last but one", "arrived last"]
+  :gate     => ["arrived first", "arrived early", "arrived on time", "arrived late", "arrived last"]
   :bows     => ["received a bow to the floor", "received a bow to the knee", "received a bow to the waist", "received a nod", "received one raised eyebrow"]
-  :fire     => ["sat nearest the fire", "sat second from the fire", "sat halfway to the door", "sat where it was chilly", "sat in the draft"]
+  :fire     => ["sat nearest the fire", "had the second chair from the fire", "sat halfway to the door", "sat where it was chilly", "sat in the draft"]
   :gifts    => ["was given an elephant", "was given a harp", "was given a clock", "was given a cheese", "was given a thimble"]
   :toasts   => ["was toasted for an hour", "was toasted for half an hour", "was toasted for ten minutes", "was toasted in one sentence", "was toasted in one word"]
   :portrait => ["was painted at the far left", "was painted just left of center", "was painted in the very center", "was painted just right of center", "was painted at the far right"]

@@ -40,12 +40,19 @@ pub table business(day: Day) -> Str {
   :thursday  => "the peace"
 }
 
-pub fn ceremony_name(ceremony: Ceremony) -> Text { "the {ceremony.name}" }
+pub table ceremony_name(ceremony: Ceremony) -> Str {
+  :gate     => "the arrivals"
+  :bows     => "the bows"
+  :fire     => "the fireside tea"
+  :gifts    => "the gifts"
+  :toasts   => "the toasts"
+  :portrait => "the portrait"
+}
 
 pub fn place_name(ceremony: Ceremony, place: Place) -> Text { place_names(ceremony)[place] }
 
 table place_names(ceremony: Ceremony) -> [Str; 5] {
-  :gate     => ["First", "Second", "Third", "Fourth", "Last"]
+  :gate     => ["First", "Early", "On time", "Late", "Last"]
   :bows     => ["To the floor", "To the knee", "To the waist", "A nod", "An eyebrow"]
   :fire     => ["By the fire", "Warm", "Mild", "Chilly", "In the draft"]
   :gifts    => ["Elephant", "Harp", "Clock", "Cheese", "Thimble"]

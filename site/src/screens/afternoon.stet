@@ -81,7 +81,7 @@ view Instructions() {
     </li>
     <li>
       <strong>"The peacocks"</strong>
-      " can occupy one guest per ceremony. He earns nothing from it, and counts none of it."
+      " can occupy one guest per ceremony. His place stays empty, and he counts none of it."
     </li>
   </ul>
 }

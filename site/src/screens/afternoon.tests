@@ -5,13 +5,13 @@ with test_tabs
 
 test "Undo takes back one move at a time, and shows the ceremony that it was in" {
   tab = begin()
-  swap(tab, "Gate", "Second: Lull", "Last: Hrimm")
+  swap(tab, "Gate", "Early: Lull", "Last: Hrimm")
   swap(tab, "Bows", "A nod: Oum", "Peacocks: nobody")
   swap(tab, "Fire", "Warm: Lull", "Warm: Lull")
   tab.click("Undo")
   expect tab.is_visible("A nod: Oum")
   tab.click("Undo")
-  expect tab.is_visible("Second: Lull") and tab.is_disabled("Undo")
+  expect tab.is_visible("Early: Lull") and tab.is_disabled("Undo")
 }
 
 test "Undo doesn't reach back into yesterday" {
@@ -22,7 +22,7 @@ test "Undo doesn't reach back into yesterday" {
 
 test "two tabs play one summit, and neither can undo the other's move" {
   first = begin()
-  swap(first, "Gate", "Second: Lull", "Last: Hrimm")
+  swap(first, "Gate", "Early: Lull", "Last: Hrimm")
   first.click("First: Karsk")
   second = open_tab("/")
   swap(second, "Gate", "First: Karsk", "Last: Lull")
@@ -35,7 +35,7 @@ test "the chamberlain's advice changes nothing until it's accepted" {
   tab.click("Ask the old chamberlain")
   expect tab.texts(css("dialog strong")) == ["Karsk", "Hrimm", "Aubrenne", "Oum", "Lull"]
   tab.click("Thank him")
-  expect tab.is_visible("Second: Lull")
+  expect tab.is_visible("Early: Lull")
   follow_advice(tab)
   expect tab.texts(css(".verdict")) == List.filled(5, "Counts himself first")
   expect tab.count(css(".unmet")) == 0

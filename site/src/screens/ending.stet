@@ -56,7 +56,7 @@ view Plate(plan: Plan, court: Court) {
       }
     </div>
     <figcaption>
-      "The signatories, drawn to scale: "
+      "The signatories, in order of greatness: "
       "{ranked.map(guest => "{court_name(guest)} {tally(plan, court, guest)}").join(", ")}."
     </figcaption>
   </figure>

@@ -46,11 +46,11 @@ test "a history's facts and picture come from Thursday as it was staged" {
     "Ottar was given a harp, while Oum was given a thimble.",
   )
   expect tab.texts(css("#history-hrimm figcaption"))
-    == ["The signatories, drawn to scale: Hrimm 18, Karsk 12, Aubrenne 9, Lull 8, Oum 3."]
+    == ["The signatories, in order of greatness: Hrimm 18, Karsk 12, Aubrenne 9, Lull 8, Oum 3."]
   expect tab.attribute(css("#history-hrimm .plate div:has(.hrimm)"), "style") == "flex-grow: 16;"
   expect tab.attribute(css("#history-hrimm .plate div:has(.karsk)"), "style") == "flex-grow: 7;"
   expect tab.texts(css(".entry"))[0]
-    == "The gate. Karsk arrived first; Hrimm arrived second; Aubrenne arrived third; Oum arrived last but one; Lull arrived last."
+    == "The arrivals. Karsk arrived first; Hrimm arrived early; Aubrenne arrived on time; Oum arrived late; Lull arrived last."
   expect tab.count(css(".footnote")) == 0
 }
 

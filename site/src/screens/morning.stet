@@ -30,7 +30,7 @@ pub view Morning(yesterday: Plan) {
           <p>{grounds(demand, yesterday)}</p>
           <p class="terms">{terms(demand)}</p>
         } else {
-          <p>"No new instructions."</p>
+          <p>"No instructions for today."</p>
         }
         <p class="signature">{sovereign(court)}</p>
       </Letter>

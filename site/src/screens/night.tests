@@ -11,7 +11,7 @@ test "a good Monday sends home five boasts" {
   expect tab.is_focused(css("h1"))
   expect tab.texts(css("#letter-lull .news")) == [
     "I arrived last, while Karsk arrived first.",
-    "I sat second from the fire, while Oum sat in the draft. The best seat is the one in which a man can doze.",
+    "I had the second chair from the fire, while Oum sat in the draft. The best seat is the one in which a man can doze.",
   ]
   expect tab.texts(css("#letter-lull .margin"))
     == ["He does not mention that Hrimm sat nearest the fire."]
@@ -36,7 +36,7 @@ test "an ambassador who saw nothing that he counts will sign, but doesn't claim 
 
 test "angry dispatches can't be sent, and the day is staged again as it was left" {
   tab = begin()
-  swap(tab, "Gate", "Second: Lull", "Last: Hrimm")
+  swap(tab, "Gate", "Early: Lull", "Last: Hrimm")
   tab.click("Hold the ceremonies")
   expect tab.texts(css("h1")) == ["This would mean war"]
   expect tab.has_text(

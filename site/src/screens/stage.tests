@@ -8,15 +8,15 @@ fn spot_names(tab: BrowserTab) -> Text {
 }
 
 const draft_gate =
-  "First: Karsk, Second: Lull, Third: Aubrenne, Fourth: Oum, Last: Hrimm, Peacocks: nobody"
+  "First: Karsk, Early: Lull, On time: Aubrenne, Late: Oum, Last: Hrimm, Peacocks: nobody"
 
 test "choosing a guest shows what each place is worth to him, and choosing a place swaps" {
   tab = begin()
-  tab.click("Second: Lull")
+  tab.click("Early: Lull")
   expect tab.texts(css(".worth")) == ["+0", "+2", "+4", "+6", "+8"]
   tab.click("Last: Hrimm")
   expect spot_names(tab)
-    == "First: Karsk, Second: Hrimm, Third: Aubrenne, Fourth: Oum, Last: Lull, Peacocks: nobody"
+    == "First: Karsk, Early: Hrimm, On time: Aubrenne, Late: Oum, Last: Lull, Peacocks: nobody"
   expect tab.attribute(css("#actor-lull"), "style") == "left: 71.5%;"
   expect ledger(tab, :lull) == "Lull 11, Oum 10, Aubrenne 5, Hrimm 2, Karsk 2"
   tab.reload()
@@ -25,22 +25,22 @@ test "choosing a guest shows what each place is worth to him, and choosing a pla
 
 test "a guest among the peacocks neither counts the ceremony nor is counted in it" {
   tab = begin()
-  tab.click("Second: Lull")
+  tab.click("Early: Lull")
   tab.click("Peacocks: nobody")
   expect ledger(tab, :lull) == "Oum 4, Lull 3, Karsk 2, Aubrenne 1, Hrimm 0"
   expect ledger(tab, :karsk) == "Karsk 12, Aubrenne 6, Hrimm 3, Oum 3, Lull 0"
   expect tab.texts(css(".missed")) == ["The last arrival unseen"]
   tab.click("Peacocks: Lull")
-  tab.click("Second: nobody")
+  tab.click("Early: nobody")
   expect spot_names(tab) == draft_gate
 }
 
 test "a guest is let go by a second click, by Escape, or by a change of scene" {
   tab = begin()
-  tab.click("Second: Lull")
+  tab.click("Early: Lull")
   expect tab.count(css(".held")) == 1
   match each(0..3) {
-    0 => tab.click("Second: Lull")
+    0 => tab.click("Early: Lull")
     1 => tab.press("escape")
     else => {
       tab.click("Bows")
@@ -55,20 +55,20 @@ test "a guest is let go by a second click, by Escape, or by a change of scene" {
 
 test "dragging a guest swaps him, and leaves nobody in hand" {
   tab = begin()
-  tab.drag("Second: Lull", "Last: Hrimm")
-  expect tab.is_visible("Last: Lull") and tab.is_visible("Second: Hrimm")
+  tab.drag("Early: Lull", "Last: Hrimm")
+  expect tab.is_visible("Last: Lull") and tab.is_visible("Early: Hrimm")
   expect tab.count(css(".held")) == 0
 }
 
 test "a drag changes nothing if it ends off the stage, where it began, or by Escape" {
   tab = begin()
-  tab.point_at("Second: Lull", 20.0, 200.0)
+  tab.point_at("Early: Lull", 20.0, 200.0)
   tab.pointer_down()
   tab.point_at("Last: Hrimm", 20.0, 200.0)
   expect tab.count(css(".dragged")) == 1
   match each(0..3) {
     0 => tab.point_at(css("#ledger-karsk"), 20.0, 50.0)
-    1 => tab.point_at("Second: Lull", 40.0, 200.0)
+    1 => tab.point_at("Early: Lull", 40.0, 200.0)
     else => tab.press("escape")
   }
 
