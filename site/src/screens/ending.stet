@@ -1,5 +1,6 @@
 // The treaty, and what five historians made of the afternoon on which it was signed.
 import ../art/figures { Figure }
+import ../art/treaty { Treaty }
 import ../prose/events { clause }
 import ../prose/histories { book, evidence, footnote }
 import ../prose/names { capitalized, ceremony_name, court_name, realm }
@@ -18,6 +19,10 @@ pub view Ending(summit: Summit) {
     "Every schoolchild knows what happened on the last."
   </Headline>
   <div class="shelf">
+    <div class="exhibit">
+      <Treaty/>
+      <p class="lede"><em>"It is kept turning, so that no name is at the top."</em></p>
+    </div>
     for court in Court.all { <History plan={summit.plan} court={court}/> }
     <Daybook plan={summit.plan}/>
   </div>

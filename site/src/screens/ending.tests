@@ -52,6 +52,7 @@ test "a history's facts and picture come from Thursday as it was staged" {
   expect tab.texts(css(".entry"))[0]
     == "The arrivals. Karsk arrived first; Hrimm arrived early; Aubrenne arrived on time; Oum arrived late; Lull arrived last."
   expect tab.count(css(".footnote")) == 0
+  expect tab.texts(css(".signature")) == ["Aubrenne", "Lull", "Hrimm", "Karsk", "Oum"]
 }
 
 test "a tie is signed, and is explained away in a footnote" {
