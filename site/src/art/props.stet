@@ -42,11 +42,13 @@ view Duchess(bend: Int) {
   </g>
 }
 
+const mercury_colors: [Literal; 5] = ["#23608f", "#4a8cc2", "#e0a526", "#e0762a", "#c4402f"]
+
 view Thermometer(warmth: Int) {
   <rect x="-17" y="-108" width="34" height="102" rx="17" fill="#fbf0d6"/>
   <rect x="-5" y="-98" width="10" height="70" rx="5" fill="#fff"/>
   <path d="M8-90h4M8-76h4M8-62h4M8-48h4" stroke-width="1"/>
-  <g fill="hsl({205 + warmth * 40} 62% 50%)">
+  <g fill={mercury_colors[warmth]}>
     <path d="M-4-26v{-10 - warmth * 14}h8V-26z" stroke="none"/>
     <circle cy="-23" r="9"/>
   </g>

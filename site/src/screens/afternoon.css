@@ -38,6 +38,10 @@ h1 { font-size: 1.65rem; line-height: 1.3 }
   outline-color: var(--ink);
 }
 
+/* A dot marks each ceremony in which a demand is still unmet. */
+.wanting { position: relative }
+.wanting::after { position: absolute; top: 0; right: -0.5em; width: 0.45em; height: 0.45em; border-radius: 50%; background: #e5452f; content: "" }
+
 /* On a narrow screen, the stage stays in sight while the ledgers scroll under it. */
 @media (max-width: 960px) {
   .desk { display: flex; flex-direction: column }

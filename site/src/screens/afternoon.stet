@@ -20,7 +20,12 @@ pub view Afternoon() {
         selected={game.on_stage}
         on.select={game.show(value)}
       >
-        view label(item) { {capitalized(item.name)} }
+        view label(item) {
+          is_wanting = game.summit.agenda.demands.any(
+            demand => demand.ceremony == item and not demand.is_met(game.plan)
+          )
+          <span class.wanting={is_wanting}>{capitalized(item.name)}</span>
+        }
       </tabs.Tabs>
       <tabs.Panel id="ceremonies">
         <Stage plan={game.plan} ceremony={game.on_stage} on.move={game.move(value)}/>

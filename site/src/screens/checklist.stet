@@ -3,7 +3,7 @@ import icons { Icon }
 import ../prose/answers { terms }
 import ../rules/demands { Demand }
 import ../rules/plan { Plan }
-import ../rules/ranking { slights_nobody }
+import ../rules/ranking { puts_everyone_first, slights_nobody }
 
 pub view Checklist(plan: Plan, demands: [Demand]) {
   <ul id="checklist" aria-label="Today’s conditions" aria-live="polite">
@@ -11,13 +11,21 @@ pub view Checklist(plan: Plan, demands: [Demand]) {
     for demand in demands key demand.court {
       <Condition is_met={demand.is_met(plan)} words={terms(demand)}/>
     }
+    <Condition
+      is_met={puts_everyone_first(plan)}
+      words="For glory alone: all five first, with no ties."
+      is_optional
+    />
   </ul>
 }
 
-view Condition(is_met: Bool, words: Str) {
-  <li class={if is_met { "met" } else { "unmet" }} aria-atomic="true">
+view Condition(is_met: Bool, words: Str, is_optional: Bool = false) {
+  <li
+    class={if is_met { "met" } else if is_optional { "optional" } else { "unmet" }}
+    aria-atomic="true"
+  >
     <span class="tick">
-      <Icon name={if is_met { icons.check } else { icons.x }}/>
+      <Icon name={if is_optional { icons.star } else if is_met { icons.check } else { icons.x }}/>
     </span>
     <span class="sr-only">
       if is_met { "Met: " } else { "Not met: " }

@@ -1,4 +1,5 @@
 .shelf { display: grid; gap: 2rem; max-width: 66rem; margin: 0 auto }
+button { justify-self: center }
 .exhibit { display: grid; justify-items: center; margin-top: -1rem; text-align: center }
 
 .book {

@@ -9,7 +9,7 @@ import ../rules/plan { Plan }
 import ../rules/protocol { Ceremony, Court }
 import ../rules/ranking { puts_everyone_first, ranking, tally }
 import ../rules/summit { Summit }
-import ./stationery { Choices, Headline }
+import ./stationery { Headline }
 
 pub view Ending(summit: Summit) {
   triumphs = (summit.earlier_days + [summit.plan]).count(puts_everyone_first)
@@ -25,10 +25,8 @@ pub view Ending(summit: Summit) {
     </div>
     for court in Court.all { <History plan={summit.plan} court={court}/> }
     <Daybook plan={summit.plan}/>
-  </div>
-  <Choices>
     <button class="primary" on.click={Window.print()}>"Print the histories"</button>
-  </Choices>
+  </div>
 }
 
 view History(plan: Plan, court: Court) {

@@ -13,6 +13,7 @@ test "the replies' demands become Tuesday's conditions, and Monday's plan meets 
   tab.click("Prepare the afternoon")
   expect tab.texts(css("[role=tab]")) == ["Gate", "Bows", "Fire", "Gifts"]
   expect tab.is_visible("Last: Lull")
+  expect tab.count(css(".wanting")) == 2
   unmet = tab.texts(css(".unmet .words"))
   expect demanded.all(words => unmet.has(words))
 

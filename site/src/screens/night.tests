@@ -25,6 +25,8 @@ test "an ambassador who saw nothing that he counts will sign, but doesn't claim 
   tab = begin()
   please_everyone_on_monday(tab)
   swap(tab, "Bows", "To the floor: Aubrenne", "Peacocks: nobody")
+  expect tab.texts(css(".met .words")) == ["Nobody may count himself below another."]
+  expect tab.count(css(".optional")) == 1
   tab.click("Hold the ceremonies")
   expect tab.texts(css("h1")) == ["Nobody came second"]
   expect tab.texts(css("#letter-aubrenne .news"))

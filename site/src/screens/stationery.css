@@ -1,7 +1,19 @@
 .headline { display: grid; justify-items: center; gap: 0.4rem; margin: 0.8rem 0 2rem; text-align: center }
 h1 { font-size: clamp(1.8rem, 4vw, 2.6rem); line-height: 1.1 }
 .mailbag { display: flex; flex-wrap: wrap; justify-content: center; gap: 1.8rem 1.4rem }
-.choices { display: flex; flex-wrap: wrap; align-items: center; justify-content: center; gap: 1rem; margin-top: 1.8rem }
+
+/* The way on stays in sight, however long the letters are. */
+.choices {
+  position: sticky;
+  bottom: 0.6rem;
+  display: flex;
+  align-items: center;
+  width: fit-content;
+  margin: 1.8rem auto 0;
+  border-radius: 4px;
+  background: #14121c;
+  box-shadow: 0 2px 12px #0009;
+}
 
 article {
   position: relative;
