@@ -1,5 +1,5 @@
-import test_tabs { css, open_tab }
-import ./steps { reach_tuesday }
+import test_tabs { css, open_blank_tab, open_tab, wait }
+import ./steps { begin, please_everyone_on_monday, reach_tuesday }
 
 with test_tabs
 
@@ -22,4 +22,46 @@ test "starting over asks first, and then forgets everything" {
   tab.click("Begin again")
   tab.click("Receive the ambassadors")
   expect tab.is_visible("Early: Lull") and tab.is_disabled("Undo")
+}
+
+test "guests can be swapped by the keyboard alone" {
+  tab = begin()
+  tab.press_in("First: Karsk", "enter")
+  tab.press("tab")
+  tab.press("enter")
+  expect tab.is_focused("Early: Karsk") and tab.is_visible("First: Lull")
+}
+
+test "on a phone, taps swap the guests, and an interrupted drag doesn't" {
+  tab = open_blank_tab()
+  tab.add_touch_screen()
+  tab.resize(390, 800)
+  tab.visit("/")
+  tab.tap("Receive the ambassadors")
+  tab.finger_down("Early: Lull", 20.0, 80.0)
+  wait(1s)
+  tab.finger_move("First: Karsk", 20.0, 80.0)
+  expect tab.count(css(".dragged")) == 1
+  tab.cancel_touch()
+  tab.tap("Early: Lull")
+  tab.tap("Last: Hrimm")
+  expect tab.is_visible("First: Karsk") and tab.is_visible("Last: Lull")
+}
+
+test "a day's screens fit a phone" {
+  set_time_limit(1m)
+  tab = begin()
+  tab.resize(360, 740)
+  please_everyone_on_monday(tab)
+  for step in ["Hold the ceremonies", "Send the couriers", "Prepare the afternoon"] {
+    tab.click(step)
+    expect not tab.overflows_horizontally(css("html"))
+  }
+}
+
+test "clicking at random breaks nothing" {
+  set_time_limit(2m)
+  tab = reach_tuesday()
+  tab.run_random_steps(60)
+  expect tab.count(css("main")) == 1
 }
