@@ -86,3 +86,17 @@ pub proof fn counts_only_what_he_attended(a: Plan, b: Plan, judge: Court, guest:
 
   claim tally(a, judge, guest) == tally(b, judge, guest)
 }
+
+// A judge gives a place the same worth on any day, whoever has it, even if that's himself.
+pub proof fn customs_are_fixed(
+  a: Plan,
+  b: Plan,
+  judge: Court,
+  ceremony: Ceremony,
+  one: Court,
+  other: Court,
+) {
+  require a.attends(ceremony, judge) and b.attends(ceremony, judge)
+  require a.place_of(ceremony, one) == b.place_of(ceremony, other)
+  claim honor(a, judge, one, ceremony) == honor(b, judge, other, ceremony)
+}
