@@ -51,7 +51,7 @@ pub table preamble(author: Court, day: Day) -> Str {
 }
 
 pub table conclusion(author: Court, standing: Standing) -> Text {
-  :aubrenne | :first             => "In short, I was the most important person there. The others bore it well."
+  :aubrenne | :first             => "In short, I was the most important person there. One pities the others."
   :lull     | :first             => "I was the most important person there, and it has quite worn me out."
   :hrimm    | :first             => "I was the most important person there. Tell the dogs."
   :karsk    | :first             => "Assessment: I was the most important person there. No losses."

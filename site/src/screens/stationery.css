@@ -9,7 +9,7 @@ h1 { font-size: clamp(1.8rem, 4vw, 2.6rem); line-height: 1.1 }
   display: flex;
   align-items: center;
   width: fit-content;
-  margin: 1.8rem auto 0;
+  margin: 1.8rem 0 0 auto;
   border-radius: 4px;
   background: #14121c;
   box-shadow: 0 2px 12px #0009;
@@ -51,6 +51,11 @@ article :global(.margin) { margin-top: auto; padding-top: 0.5rem; border-top: 1p
   box-shadow: inset 0 0 0 5px var(--court), 0 2px 4px #0007;
   color: var(--paper);
   font-size: 1.4rem;
+}
+
+/* Five letters in three columns leave a corner free for the buttons. */
+@media (min-width: 1300px) {
+  .choices { flex-direction: column; align-items: stretch; margin-top: -2.8rem }
 }
 
 @keyframes arrive {
