@@ -1,6 +1,9 @@
 // Steps that the page's tests share.
+import json
 import test_tabs { BrowserTab, css, open_tab }
-import ./rules/protocol { Court }
+import ./rules/agenda { Agenda }
+import ./rules/plan { Plan }
+import ./rules/protocol { Court, Day }
 
 pub fn begin() -> BrowserTab {
   tab = open_tab("/")
@@ -42,4 +45,19 @@ pub fn follow_advice(tab: BrowserTab) {
     tab.click("Ask the old chamberlain")
     tab.click("Arrange it so")
   }
+}
+
+// Opens a summit partway through. Its earlier days all followed precedent.
+pub fn open_saved(phase: Str, plan: Plan, agenda: Agenda) -> BrowserTab {
+  earlier_days = Day.all[..Int(plan.day)].map(day => Agenda(day).solution)
+  saved = json.fill(
+    `{"phase": ?, "plan": ?, "agenda": ?, "earlier_days": ?}`,
+    phase,
+    plan,
+    agenda,
+    earlier_days,
+  )
+  tab = open_tab("/")
+  tab.store(:local, "summit", saved)
+  tab
 }

@@ -32,7 +32,16 @@ view Face(standing: Standing) {
       <path d="M54 77v0M71 77v0" stroke-width="4"/>
     }
     :below(_) => {
-      <ellipse cx="60" cy="78" rx="19" ry="21" fill="#e0301e" stroke="none" opacity="0.22"/>
+      <ellipse
+        class="flush"
+        cx="60"
+        cy="78"
+        rx="19"
+        ry="21"
+        fill="#e0301e"
+        stroke="none"
+        opacity="0.22"
+      />
       <path d="M45 68l11 5M75 68l-11 5M53 94q7-7 14 0" fill="none" stroke-width="2.6"/>
       <path d="M52 77v0M68 77v0" stroke-width="4.5"/>
     }

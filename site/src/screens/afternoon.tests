@@ -34,6 +34,7 @@ test "the chamberlain's advice changes nothing until it's accepted" {
   tab = begin()
   tab.click("Ask the old chamberlain")
   expect tab.texts(css("dialog strong")) == ["Karsk", "Hrimm", "Aubrenne", "Oum", "Lull"]
+  expect tab.texts(css("dialog li span")) == ["First", "Early", "On time", "Late", "Last"]
   tab.click("Thank him")
   expect tab.is_visible("Early: Lull")
   follow_advice(tab)

@@ -1,24 +1,11 @@
-import json
-import test_tabs { BrowserTab, css, open_tab }
+import test_tabs { BrowserTab, css }
 import ../rules/agenda { Agenda }
-import ../steps { begin, follow_advice }
+import ../steps { begin, follow_advice, open_saved }
 
 with test_tabs
 
 // Opens the ending of a summit at which nothing was demanded.
-fn open_signed(thursday: Plan) -> BrowserTab {
-  earlier = [Agenda(:monday).solution, Agenda(:tuesday).solution, Agenda(:wednesday).solution]
-  saved = `{"phase":"signed","plan":`
-    + json.encode(thursday)
-    + `,"agenda":`
-    + json.encode(Agenda(:thursday))
-    + `,"earlier_days":`
-    + json.encode(earlier)
-    + `}`
-  tab = open_tab("/")
-  tab.store(:local, "summit", saved)
-  tab
-}
+fn open_signed(thursday: Plan) -> BrowserTab { open_saved("signed", thursday, Agenda(:thursday)) }
 
 test "four days played through end in five histories, each won by its own court" {
   set_time_limit(2m)
@@ -64,6 +51,7 @@ test "a tie is signed, and is explained away in a footnote" {
   tab = open_signed(plan)
   expect tab.has_text(css(".lede"), "first on 3 of your 4 afternoons")
   expect tab.has_text(css("#history-aubrenne .footnote"), "ranks Lull as his equal")
+  expect tab.texts(css(".entry"))[1].starts_with("The bows. Aubrenne was nowhere to be seen;")
 }
 
 test "a saved treaty that slights someone isn't believed" {

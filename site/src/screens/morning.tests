@@ -1,5 +1,7 @@
 import test_tabs { css }
-import ../steps { reach_tuesday }
+import ../rules/agenda { Agenda }
+import ../rules/demands { Demand }
+import ../steps { open_saved, reach_tuesday, swap }
 
 with test_tabs
 
@@ -20,4 +22,24 @@ test "the replies' demands become Tuesday's conditions, and Monday's plan meets 
   tab.click("Hold the ceremonies")
   expect tab.count(css(".postscript .bad")) == 2
   expect not tab.is_visible("Send the couriers")
+}
+
+test "a demand is explained, holds up the couriers, and lets them go once it's met" {
+  var agenda = Agenda(:tuesday), plan = Agenda(:tuesday).solution
+  expect agenda.admit(Demand { court: :oum, ceremony: :gifts, wish: :best_place }, plan)
+  plan.apply(:gifts, :to_place(:oum, 3))
+  tab = open_saved("morning", plan, agenda)
+  expect tab.has_text(css("#letter-oum"), "Now comes the matter of the gifts")
+  expect tab.texts(css("#letter-oum .terms")) == ["Oum must have the smallest gift."]
+
+  tab.click("Prepare the afternoon")
+  tab.click("Hold the ceremonies")
+  expect tab.texts(css("h1")) == ["A demand has gone unmet"]
+
+  tab.click("Stage the day again")
+  swap(tab, "Gifts", "Cheese: Oum", "Thimble: Karsk")
+  tab.click("Hold the ceremonies")
+  expect tab.texts(css(".postscript")) == ["P.S. Your demand was met."]
+  tab.double_click("Send the couriers")
+  expect tab.texts(css("h1")) == ["The replies bring 3 fresh demands"]
 }

@@ -76,3 +76,11 @@ test "a drag changes nothing if it ends off the stage, where it began, or by Esc
   expect spot_names(tab) == draft_gate
   expect tab.count(css(".held")) == 0
 }
+
+test "a guest is red in the face for just as long as he's slighted" {
+  tab = begin()
+  expect tab.count(css("#actor-lull .flush")) == 1 and tab.count(css("#actor-karsk .flush")) == 0
+  tab.click("Early: Lull")
+  tab.click("Last: Hrimm")
+  expect tab.count(css("#actor-lull .flush")) == 0
+}
