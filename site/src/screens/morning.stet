@@ -37,10 +37,6 @@ pub view Morning(yesterday: Plan) {
     }
   </Mailbag>
   <Choices>
-    // This appears under the button that sent the couriers, where a double click would skip the
-    // replies.
-    <button class="primary" on.click={if event.click_count < 2 { game.prepare() }}>
-      "Prepare the afternoon"
-    </button>
+    <button class="primary" on.click={game.prepare()}>"Prepare the afternoon"</button>
   </Choices>
 }
