@@ -22,6 +22,18 @@ pub type Summit {
   }
   claim every plan in @earlier_days { has_nobody_below(plan) }
   claim @plan.day == @agenda.day() and @earlier_days.size == Int(@plan.day)
+  // Nothing reopens a signed treaty.
+  claim every method {
+    if old @phase == :signed { identical(self, old self) }
+  }
+  // The record of earlier days only ever gains the afternoon that was held, as that day ends.
+  claim every method {
+    if @plan.day == old @plan.day {
+      @earlier_days == old @earlier_days and @agenda == old @agenda
+    } else {
+      old @phase == :night and @earlier_days == old @earlier_days + [old @plan]
+    }
+  }
 
 pub Summit is Json
 
@@ -33,22 +45,30 @@ spec fn has_nobody_below(plan: Plan) -> Bool {
 }
 
 pub fn Summit.new() -> Summit {
+  claim result.phase == :morning and result.plan.day == :monday and result.agenda.demands.is_empty()
+
   Summit { phase: :morning, plan: Plan.draft(:monday), agenda: Agenda(:monday), earlier_days: [] }
 }
 
 // Starts the afternoon, or goes back to it before the night's dispatches have been sent.
 pub fn Summit.prepare(edit self) {
+  claim @plan == old @plan and (@phase == :afternoon or old @phase == :signed)
+
   if @phase != :signed { @phase = :afternoon }
 }
 
 pub fn Summit.arrange(edit self, lineups: [Lineup; 6]) {
   // Once the dispatches are written, what they describe can't be changed behind their backs.
   claim if old @phase != :afternoon { identical(self, old self) }
+  claim if old @phase == :afternoon { @phase == :afternoon and @plan.lineups == lineups }
 
   if @phase == :afternoon { @plan.lineups = lineups }
 }
 
 pub fn Summit.hold_ceremonies(edit self) {
+  claim @plan == old @plan
+  claim @phase == if old @phase == :afternoon { Phase.night } else { old @phase }
+
   if @phase == :afternoon { @phase = :night }
 }
 
@@ -59,8 +79,15 @@ pub fn Summit.send_dispatches(edit self, seed: Int) {
   spec may_go_on = old (@phase == :night and has_nobody_below(@plan) and @agenda.is_met(@plan))
   claim if not may_go_on { identical(self, old self) }
   claim if may_go_on {
-    if old @plan.day == :thursday { @phase == :signed } else { old @plan.day.next() == @plan.day }
+    if old @plan.day == :thursday {
+      @phase == :signed
+    } else {
+      @phase == :morning and Int(@plan.day) == Int(old @plan.day) + 1
+    }
   }
+
+  // The treaty is signed on the afternoon that was staged, and a new day starts out like the last.
+  claim @plan.lineups == old @plan.lineups
 
   if @phase != :night or not @is_agreed() { return }
   tomorrow = @plan.day.next() else {

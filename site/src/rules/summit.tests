@@ -1,3 +1,4 @@
+import ./protocol { Day }
 import ./samples { happy_monday }
 
 fn play_day(edit summit: Summit, plan: Plan, seed: Int) {
@@ -36,4 +37,12 @@ test "a saved summit reads back, but not with a forged signature" {
   saved = json.encode(Summit())
   expect json.try_decode<Summit>(saved) == Summit()
   expect json.try_decode<Summit>(saved.replace("morning", "signed")) is none
+}
+
+test "a signed treaty stays as it is, whatever is tried" {
+  var summit = Summit()
+  for _ in Day.all { play_day(edit summit, copy summit.agenda.solution, 0) }
+  treaty = copy summit
+  play_day(edit summit, Plan.draft(:thursday), 0)
+  expect treaty.phase == :signed and summit == treaty
 }
