@@ -1,10 +1,11 @@
 // The whole visit, from Monday's first plan to Thursday's treaty.
 import json { Json }
 import ./agenda { Agenda }
+import ./dispatch { Dispatch }
 import ./plan { Lineup, Plan }
 import ./protocol { Court }
 import ./ranking { slights_nobody, tally }
-import ./replies { agenda_after }
+import ./replies { agenda_after, answers, is_one_per_court }
 
 // Replies come in the morning, the ceremonies fill the afternoon, and dispatches leave at night.
 pub type Phase = morning | afternoon | night | signed
@@ -32,6 +33,16 @@ pub type Summit {
       @earlier_days == old @earlier_days and @agenda == old @agenda
     } else {
       old @phase == :night and @earlier_days == old @earlier_days + [old @plan]
+    }
+  }
+  // Each court makes at most one demand for a new day. It answers the dispatch from the afternoon
+  // that was held, and staging that again wouldn't meet it.
+  claim every method {
+    if @plan.day != old @plan.day {
+      is_one_per_court(@agenda.demands) and every demand in @agenda.demands {
+        answers(demand, Dispatch(old @plan, demand.court))
+          and not demand.is_met(Plan { ..old @plan, day: @plan.day })
+      }
     }
   }
 
