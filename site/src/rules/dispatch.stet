@@ -26,6 +26,14 @@ pub fn Dispatch.new(plan: Plan, author: Court) -> Dispatch {
 
   claim result.author == author and result.standing == standing(plan, author)
 
+  // A contented author names another guest's place only to show it up, and his court counts on that
+  // when it says that the guest did poorly.
+  claim every event in result.events {
+    if result.standing is not :below(_) and event.guest != author and event.place is not none {
+      honor(plan, author, event.guest, event.ceremony) < honor(plan, author, author, event.ceremony)
+    }
+  }
+
   own_standing = standing(plan, author)
   events = witnessed(plan, author).filter(event => match own_standing {
     :below(rival) => is_grievance(plan, author, rival, event)
@@ -39,10 +47,31 @@ pub fn Dispatch.about(self, ceremony: Ceremony) -> List<Event> {
   @events.filter(event => event.ceremony == ceremony)
 }
 
+// By the author's count, the guest did better than he did at this ceremony, and as well as anyone.
+spec fn is_sore_point(plan: Plan, author: Court, guest: Court, ceremony: Ceremony) -> Bool {
+  worth = honor(plan, author, guest, ceremony)
+  worth > honor(plan, author, author, ceremony)
+    and every other: Court { honor(plan, author, other, ceremony) <= worth }
+}
+
 // For each ceremony in which someone did better than the author, the best that anyone did, unless
 // the dispatch owns up to it.
 pub fn left_unsaid(plan: Plan, author: Court) -> List<Event> {
-  claim every event in result { happened(plan, event) }
+  claim every event in result {
+    happened(plan, event)
+      and plan.attends(event.ceremony, author)
+      and is_sore_point(plan, author, event.guest, event.ceremony)
+  }
+
+  // Each sore point is either told or listed here, and never both.
+  claim every ceremony: Ceremony {
+    every guest: Court {
+      event = Event { ceremony, guest, place: plan.place_of(ceremony, guest) }
+      if is_sore_point(plan, author, guest, ceremony) {
+        result.has(event) != Dispatch(plan, author).events.has(event)
+      }
+    }
+  }
 
   told = Dispatch(plan, author).events
   witnessed(plan, author).filter(event => {
@@ -58,6 +87,14 @@ pub fn left_unsaid(plan: Plan, author: Court) -> List<Event> {
 fn witnessed(plan: Plan, author: Court) -> List<Event> {
   claim every event in result {
     happened(plan, event) and (event.guest == author or plan.attends(event.ceremony, author))
+  }
+
+  claim every ceremony: Ceremony {
+    every guest: Court {
+      if plan.attends(ceremony, author) {
+        result.has(Event { ceremony, guest, place: plan.place_of(ceremony, guest) })
+      }
+    }
   }
 
   var events = List<Event>()
