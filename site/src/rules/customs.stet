@@ -47,7 +47,22 @@ pub type Honor = Int where 0 <= it <= 2 * full_marks
 
 // A court's chief custom counts double.
 pub fn Custom.honor(self, place: Place) -> Honor {
+  spec row = match @taste {
+    :head => [4, 3, 2, 1, 0]
+    :foot => [0, 1, 2, 3, 4]
+    :middle => [0, 2, 4, 2, 0]
+    :edges => [4, 2, 0, 2, 4]
+  }
+
+  claim result == row[place] * if @is_chief { 2 } else { 1 }
+
   if @is_chief { 2 * @marks(place) } else { @marks(place) }
+}
+
+// Every court has one chief custom.
+claim every court: Court {
+  Ceremony.all.count(ceremony => custom_of(court, ceremony) is some(custom) and custom.is_chief)
+    == 1
 }
 
 // These are the three customs that the brief names.

@@ -38,6 +38,16 @@ pub fn Lineup.apply(edit self, move: Move) {
     :to_garden(guest) => @away == guest and @places == old @places
   }
 
+  // It's a trade, so nobody else moves, or comes in from the garden.
+  claim if move is :to_place(guest, place) {
+    every other: Court {
+      had = old @place_kept_for(other)
+      other == guest
+        or (@place_kept_for(other) == if had == place { old @place_kept_for(guest) } else { had }
+          and (@away == other) == (old @away == other))
+    }
+  }
+
   match move {
     :to_place(guest, place) => {
       var places = @places
@@ -62,6 +72,9 @@ pub fn Plan.place_of(self, ceremony: Ceremony, guest: Court) -> Place? {
 }
 
 pub fn Plan.attends(self, ceremony: Ceremony, guest: Court) -> Bool {
+  // Monday has three ceremonies, each morning adds one, and only the peacocks keep a guest away.
+  claim result == (Int(ceremony) < 3 + Int(@day) and @lineups[Int(ceremony)].away != guest)
+
   @place_of(ceremony, guest) is not none
 }
 
