@@ -1,16 +1,48 @@
-// Afternoons that several tests use. Their counts were worked out by hand.
+// Afternoons that several tests use.
+import random { Rng }
+import ./agenda { Agenda }
 import ./plan { Lineup, Plan }
+import ./protocol { Ceremony, Court, Day }
+import ./ranking { slights_nobody }
 
 pub fn monday_of(gate: Lineup, bows: Lineup, fire: Lineup) -> Plan {
   later = Plan.draft(:monday).lineups
   Plan { day: :monday, lineups: [gate, bows, fire, later[3], later[4], later[5]] }
 }
 
-// Everyone counts himself first, and everyone sees everything.
+// Everyone counts himself first, and everyone sees everything. The counts were worked out by hand.
 pub fn happy_monday() -> Plan {
   monday_of(
     Lineup.in_order([:karsk, :hrimm, :aubrenne, :oum, :lull]),
     Lineup.in_order([:aubrenne, :karsk, :lull, :hrimm, :oum]),
     Lineup.in_order([:hrimm, :lull, :karsk, :aubrenne, :oum]),
+  )
+}
+
+// Any afternoon at all, which nearly always slights someone.
+pub fn careless_afternoon(day: Day, seed: Int) -> Plan {
+  var plan = Plan.draft(day), rng = random.new(seed)
+  for _ in 0..60 { meddle(edit plan, edit rng) }
+  plan
+}
+
+// An afternoon that slights nobody, though it often has ties and guests among the peacocks.
+pub fn agreeable_afternoon(day: Day, seed: Int) -> Plan {
+  var plan = Agenda(day).solution, rng = random.new(seed)
+  for _ in 0..100 {
+    var tried = plan
+    meddle(edit tried, edit rng)
+    if slights_nobody(tried) { plan = tried }
+  }
+
+  plan
+}
+
+fn meddle(edit plan: Plan, edit rng: Rng) {
+  ceremony = Ceremony.all[rng.below(6)]
+  guest = Court.all[rng.below(5)]
+  plan.apply(
+    ceremony,
+    if rng.chance(0.15) { :to_garden(guest) } else { :to_place(guest, rng.below(5)) },
   )
 }

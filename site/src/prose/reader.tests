@@ -1,0 +1,95 @@
+// Reads the English back into events, and panics at any words that it can't account for. It has its
+// own phrase book, so that it shares no slip with the writer.
+import ../rules/dispatch { Event }
+import ../rules/plan { Plan }
+import ../rules/protocol { Ceremony, Court, Place }
+import ./lore { maxim }
+
+table places_in_words(ceremony: Ceremony) -> [Str; 5] {
+  :gate     => ["first", "early", "on time", "late", "last"]
+  :bows     => ["to the floor", "to the knee", "to the waist", "a nod", "one raised eyebrow"]
+  :fire     => ["nearest the fire", "second chair from the fire", "halfway to the door", "chilly", "in the draft"]
+  :gifts    => ["an elephant", "a harp", "a clock", "a cheese", "a thimble"]
+  :toasts   => ["for an hour", "for half an hour", "for ten minutes", "in one sentence", "in one word"]
+  :portrait => ["far left", "left of center", "very center", "right of center", "far right"]
+}
+
+pub table ceremony_called(words: Str) -> Ceremony? {
+  "the arrivals"     => :gate
+  "the bows"         => :bows
+  "the fireside tea" => :fire
+  "the gifts"        => :gifts
+  "the toasts"       => :toasts
+  "the portrait"     => :portrait
+  else               => none
+}
+
+pub fn courts_named(words: Str) -> List<Court> {
+  Court.all.filter(court => words.lower_ascii().contains(court.name))
+}
+
+// Whether the author could have written this truthfully, from what he saw for himself.
+pub fn is_eyewitness_truth(plan: Plan, author: Court, event: Event) -> Bool {
+  lineup = plan.lineup(event.ceremony)
+  plan.day.holds(event.ceremony)
+    and lineup.place_of(event.guest) == event.place
+    and (event.guest == author or lineup.away != author)
+}
+
+// Reads "Hrimm sat nearest the fire".
+pub fn read_clause(words: Str) -> Event {
+  [guest] = courts_named(words) else panic("not about one guest: {words}")
+  (ceremony, place) = read_place(words)
+  Event { ceremony, guest, place }
+}
+
+// Reads a clause that may be about an absence, which doesn't say what was missed.
+pub fn read_clause_about(ceremony: Ceremony, words: Str) -> Event {
+  name = words.strip_suffix(" was nowhere to be seen") else return read_clause(words)
+  guest = Court.from_name(name.lower_ascii()) else panic("not a guest: {name}")
+  Event { ceremony, guest, place: none }
+}
+
+// Reads the news in a letter, or the evidence in a history. `subject` is what it calls the author.
+pub fn read_account(words: Str, author: Court, subject: Str) -> List<Event> {
+  var events = List<Event>()
+  for piece in words.split('.') {
+    sentence = piece.trim()
+    is_moral = events.last() is some(last) and maxim(author, last.ceremony) == "{sentence}."
+    if sentence.is_empty() or is_moral { continue }
+    events.append(read_sentence(sentence, author, subject))
+  }
+
+  events
+}
+
+fn read_sentence(sentence: Str, author: Court, subject: Str) -> List<Event> {
+  if sentence.strip_suffix(", {subject} alone was shown the peacocks") is some(opening) {
+    occasion = opening.strip_prefix("During ") else panic("no occasion: {sentence}")
+    ceremony = ceremony_called(occasion) else panic("no such ceremony: {sentence}")
+    return [Event { ceremony, guest: author, place: none }]
+  }
+
+  (own, others) = sentence.cut_text(", while ")
+  if not own.lower_ascii().starts_with("{subject.lower_ascii()} ") {
+    panic("not about its author: {sentence}")
+  }
+
+  (ceremony, place) = read_place(own)
+  var events: List<Event> = [Event { ceremony, guest: author, place }]
+  if others is some(clauses) {
+    for words in clauses.split_text(" and ") { events.push(read_clause_about(ceremony, words)) }
+  }
+
+  events
+}
+
+fn read_place(words: Str) -> (Ceremony, Place) {
+  for ceremony in Ceremony.all {
+    for place in 0..5 {
+      if words.ends_with(" {places_in_words(ceremony)[place]}") { return (ceremony, place) }
+    }
+  }
+
+  panic("no such place: {words}")
+}
