@@ -24,6 +24,22 @@ pub table ceremony_called(words: Str) -> Ceremony? {
   else               => none
 }
 
+// What a player would take a prize to mean, going by the labels on the stage.
+pub table places_meant(words: Str) -> List<Text> {
+  "the first arrival"     => ["First"]
+  "the last arrival"      => ["Last"]
+  "the deepest bow"       => ["To the floor"]
+  "the slightest bow"     => ["An eyebrow"]
+  "the warmest seat"      => ["By the fire"]
+  "the largest gift"      => ["Elephant"]
+  "the smallest gift"     => ["Thimble"]
+  "the longest toast"     => ["An hour"]
+  "the shortest toast"    => ["A word"]
+  "the portrait’s center" => ["Center"]
+  "the portrait’s edge"   => ["Far left", "Far right"]
+  else                    => []
+}
+
 pub fn courts_named(words: Str) -> List<Court> {
   Court.all.filter(court => words.lower_ascii().contains(court.name))
 }
