@@ -1,7 +1,9 @@
 import ../rules/demands { Wish }
-import ../rules/samples { happy_monday }
+import ../rules/replies { agenda_after }
+import ../rules/samples { agreeable_afternoon, happy_monday }
+import ./letters { news }
 import ./names { place_name }
-import ./reader { places_meant }
+import ./reader { courts_named, is_fair_reading, places_meant, read_account }
 
 test "each kind of demand says what would meet it" {
   demand = Demand { court: :oum, ceremony: :gifts, wish: :attend }
@@ -22,6 +24,27 @@ test "a court complains of silence only if the dispatch was silent" {
     == "But by your own account, the fireside tea left room for improvement."
   plan.apply(:fire, :to_place(:lull, 3))
   expect grounds(demand, plan) == "But you are strangely silent about the fireside tea."
+}
+
+test "a reply says only what's true of the letter that it answers" {
+  (night, seed) = (each(0..3), each(0..40))
+  held = agreeable_afternoon(Day.all[night], seed)
+  demands = agenda_after(held, Day.all[night + 1], seed).demands
+  expect not demands.is_empty()
+  for demand in demands {
+    letter = news(Dispatch(held, demand.court), held.day).join(" ")
+    told = read_account(letter, demand.court, "I")
+    expect is_fair_reading(grounds(demand, held), told, held, demand.court, demand.ceremony)
+  }
+}
+
+test "a reply's grounds name the same rival as its terms" {
+  (court, ceremony) = (Court.all[each(0..5)], Ceremony.all[each(0..6)])
+  for rival in Court.all.filter(guest => guest != court) {
+    for wish in [Wish.outdo(rival), :beside(rival), :banish(rival)] {
+      expect courts_named(grounds(Demand { court, ceremony, wish }, happy_monday())) == [rival]
+    }
+  }
 }
 
 // The stage's labels, from the one that has most of a quality to the one that has least.

@@ -1,8 +1,10 @@
 // Reads the English back into events, and panics at any words that it can't account for. It has its
 // own phrase book, so that it shares no slip with the writer.
+import ../rules/customs { custom_of }
 import ../rules/dispatch { Event }
 import ../rules/plan { Plan }
 import ../rules/protocol { Ceremony, Court, Place }
+import ../rules/ranking { honor }
 import ./lore { maxim }
 
 table places_in_words(ceremony: Ceremony) -> [Str; 5] {
@@ -14,14 +16,13 @@ table places_in_words(ceremony: Ceremony) -> [Str; 5] {
   :portrait => ["far left", "left of center", "very center", "right of center", "far right"]
 }
 
-pub table ceremony_called(words: Str) -> Ceremony? {
-  "the arrivals"     => :gate
-  "the bows"         => :bows
-  "the fireside tea" => :fire
-  "the gifts"        => :gifts
-  "the toasts"       => :toasts
-  "the portrait"     => :portrait
-  else               => none
+table occasion_in_words(ceremony: Ceremony) -> Str {
+  :gate     => "the arrivals"
+  :bows     => "the bows"
+  :fire     => "the fireside tea"
+  :gifts    => "the gifts"
+  :toasts   => "the toasts"
+  :portrait => "the portrait"
 }
 
 // What a player would take a prize to mean, going by the labels on the stage.
@@ -42,6 +43,10 @@ pub table places_meant(words: Str) -> List<Text> {
 
 pub fn courts_named(words: Str) -> List<Court> {
   Court.all.filter(court => words.lower_ascii().contains(court.name))
+}
+
+fn ceremonies_named(words: Str) -> List<Ceremony> {
+  Ceremony.all.filter(ceremony => words.contains(occasion_in_words(ceremony)))
 }
 
 // Whether the author could have written this truthfully, from what he saw for himself.
@@ -82,7 +87,7 @@ pub fn read_account(words: Str, author: Court, subject: Str) -> List<Event> {
 fn read_sentence(sentence: Str, author: Court, subject: Str) -> List<Event> {
   if sentence.strip_suffix(", {subject} alone was shown the peacocks") is some(opening) {
     occasion = opening.strip_prefix("During ") else panic("no occasion: {sentence}")
-    ceremony = ceremony_called(occasion) else panic("no such ceremony: {sentence}")
+    [ceremony] = ceremonies_named(occasion) else panic("no such ceremony: {sentence}")
     return [Event { ceremony, guest: author, place: none }]
   }
 
@@ -108,4 +113,35 @@ fn read_place(words: Str) -> (Ceremony, Place) {
   }
 
   panic("no such place: {words}")
+}
+
+// Whether a reply's grounds are true of the letter that it answers, which told these events.
+pub fn is_fair_reading(
+  words: Str,
+  told: [Event],
+  held: Plan,
+  author: Court,
+  ceremony: Ceremony,
+) -> Bool {
+  if ceremonies_named(words) != [ceremony] { return false }
+  news = told.filter(event => event.ceremony == ceremony)
+  own = news.first_where(event => event.guest == author)
+  if courts_named(words) is [rival] {
+    his = news.first_where(event => event.guest == rival) else return false
+    if rival == author { return false }
+    if words.contains(" missed ") { return his.place is none }
+    return words.contains(" did poorly ")
+      and his.place is not none
+      and honor(held, author, rival, ceremony) < honor(held, author, author, ceremony)
+  }
+
+  if words.contains("peacocks") { return own is some(event) and event.place is none }
+  if words.contains("Now comes") { return Int(ceremony) == held.day.ceremony_count }
+  if words.contains("silent") { return held.day.holds(ceremony) and news.is_empty() }
+  words.contains("room for improvement") and own is some(event) and not is_best(author, event)
+}
+
+fn is_best(author: Court, event: Event) -> Bool {
+  custom = custom_of(author, event.ceremony) else return false
+  event.place is some(place) and custom.marks(place) == 4
 }
