@@ -1,11 +1,18 @@
 import widgets/dialog
 import ./game
+import ./rules/summit { Summit }
 import ./screens/afternoon { Afternoon }
 import ./screens/ending { Ending }
 import ./screens/masthead { Masthead }
 import ./screens/morning { Morning }
 import ./screens/night { Night }
 import ./screens/opening { Opening }
+
+// A summit is only forgotten once the player has said yes.
+claim before game.start_over() { dialog.confirm returned true }
+
+// The courts' whims are drawn afresh each night.
+claim before Summit.send_dispatches(_, seed) { Random.below returned seed }
 
 view Page() {
   <main class="dark phase-{game.summit.phase.name}">

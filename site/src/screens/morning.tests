@@ -1,7 +1,7 @@
 import test_tabs { css }
 import ../rules/agenda { Agenda }
 import ../rules/demands { Demand }
-import ../steps { open_saved, reach_tuesday, swap }
+import ../steps { begin, open_saved, please_everyone_on_monday, reach_tuesday, swap }
 
 with test_tabs
 
@@ -42,4 +42,21 @@ test "a demand is explained, holds up the couriers, and lets them go once it's m
   expect tab.texts(css(".postscript")) == ["P.S. Your demand was met."]
   tab.double_click("Send the couriers")
   expect tab.texts(css("h1")) == ["The replies bring 3 fresh demands"]
+}
+
+test "the same Monday brings different demands in different games" {
+  set_time_limit(2m)
+  tab = begin()
+  var replies = Set<List<Text>>()
+  for _ in 0..4 {
+    please_everyone_on_monday(tab)
+    tab.click("Hold the ceremonies")
+    tab.click("Send the couriers")
+    replies.add(tab.texts(css(".terms")))
+    tab.click("Start over")
+    tab.click("Begin again")
+    tab.click("Receive the ambassadors")
+  }
+
+  expect replies.size >= 3
 }
