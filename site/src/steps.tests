@@ -4,6 +4,7 @@ import test_tabs { BrowserTab, css, open_tab }
 import ./rules/agenda { Agenda }
 import ./rules/plan { Plan }
 import ./rules/protocol { Court, Day }
+import ./rules/summit { Summit }
 
 pub fn begin() -> BrowserTab {
   tab = open_tab("/")
@@ -59,5 +60,11 @@ pub fn open_saved(phase: Str, plan: Plan, agenda: Agenda) -> BrowserTab {
   )
   tab = open_tab("/")
   tab.store(:local, "summit", saved)
+  tab
+}
+
+pub fn open_summit(summit: Summit) -> BrowserTab {
+  tab = open_tab("/")
+  tab.store(:local, "summit", json.encode(summit))
   tab
 }

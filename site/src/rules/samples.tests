@@ -4,6 +4,7 @@ import ./agenda { Agenda }
 import ./plan { Lineup, Plan }
 import ./protocol { Ceremony, Court, Day }
 import ./ranking { slights_nobody }
+import ./summit { Summit }
 
 pub fn monday_of(gate: Lineup, bows: Lineup, fire: Lineup) -> Plan {
   later = Plan.draft(:monday).lineups
@@ -27,12 +28,27 @@ pub fn careless_afternoon(day: Day, seed: Int) -> Plan {
 }
 
 // An afternoon that slights nobody, though it often has ties and guests among the peacocks.
-pub fn agreeable_afternoon(day: Day, seed: Int) -> Plan {
-  var plan = Agenda(day).solution, rng = random.new(seed)
+pub fn agreeable_afternoon(day: Day, seed: Int) -> Plan { wander_within(Agenda(day), seed) }
+
+// A summit after this many days, each of them won in some other way than the chamberlain's.
+pub fn summit_after(days: Int, seed: Int) -> Summit {
+  var summit = Summit()
+  for _ in 0..days {
+    summit.prepare()
+    summit.arrange(wander_within(summit.agenda, seed).lineups)
+    summit.hold_ceremonies()
+    summit.send_dispatches(seed)
+  }
+
+  summit
+}
+
+fn wander_within(agenda: Agenda, seed: Int) -> Plan {
+  var plan = agenda.solution, rng = random.new(seed)
   for _ in 0..100 {
     var tried = plan
     meddle(edit tried, edit rng)
-    if slights_nobody(tried) { plan = tried }
+    if slights_nobody(tried) and agenda.is_met(tried) { plan = tried }
   }
 
   plan

@@ -1,6 +1,8 @@
 import test_tabs { BrowserTab, css }
+import ../prose/reader { read_account, read_clause_about }
 import ../rules/agenda { Agenda }
-import ../steps { begin, follow_advice, open_saved }
+import ../rules/samples { summit_after }
+import ../steps { begin, follow_advice, open_saved, open_summit, please_everyone_on_monday, swap }
 
 with test_tabs
 
@@ -56,4 +58,47 @@ test "a tie is signed, and is explained away in a footnote" {
 
 test "a saved treaty that slights someone isn't believed" {
   expect open_signed(Plan.draft(:thursday)).is_visible("Receive the ambassadors")
+}
+
+test "a day that was won with a tie isn't counted among the triumphs" {
+  set_time_limit(2m)
+  tab = begin()
+  please_everyone_on_monday(tab)
+  swap(tab, "Bows", "To the floor: Aubrenne", "Peacocks: nobody")
+  for _ in 0..3 {
+    tab.click("Hold the ceremonies")
+    tab.click("Send the couriers")
+    tab.click("Prepare the afternoon")
+    follow_advice(tab)
+  }
+
+  tab.click("Hold the ceremonies")
+  tab.click("Sign the treaty")
+  expect tab.has_text(css(".lede"), "first on 3 of your 4 afternoons")
+}
+
+test "after any summit, the five histories and the daybook are true of its Thursday" {
+  set_time_limit(2m)
+  summit = summit_after(4, each(0..6))
+  (tab, plan) = (open_summit(summit), summit.plan)
+  for court in Court.all {
+    history = "#history-{court.name}"
+    dispatch = Dispatch(plan, court)
+    told = read_account(tab.texts(css("{history} .evidence")).join(" "), court, book(court).hero)
+    expect Set.of(told) == Set.of(dispatch.events)
+    expect tab.texts(css("{history} .footnote")).first() == footnote(dispatch)
+  }
+
+  entries = tab.texts(css(".entry"))
+  for index, ceremony in Ceremony.all {
+    (_, some(clauses)) = entries[index].cut_text(". ") else panic("no heading: {entries[index]}")
+    noted = clauses[..clauses.size - 1].split_text("; ")
+      .list()
+      .map(words => read_clause_about(ceremony, words))
+    expect Set.of(noted) == Set.of(Court.all.map(guest => Event {
+      ceremony,
+      guest,
+      place: plan.place_of(ceremony, guest),
+    }))
+  }
 }

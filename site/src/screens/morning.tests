@@ -1,7 +1,11 @@
 import test_tabs { css }
+import ../prose/letters { news }
+import ../prose/reader { is_fair_reading, read_account }
 import ../rules/agenda { Agenda }
 import ../rules/demands { Demand }
-import ../steps { begin, open_saved, please_everyone_on_monday, reach_tuesday, swap }
+import ../rules/dispatch { Dispatch }
+import ../rules/samples { summit_after }
+import ../steps { begin, open_saved, open_summit, please_everyone_on_monday, reach_tuesday, swap }
 
 with test_tabs
 
@@ -59,4 +63,25 @@ test "the same Monday brings different demands in different games" {
   }
 
   expect replies.size >= 3
+}
+
+test "on any morning, each court answers last night's letter, and its demand joins the checklist" {
+  set_time_limit(2m)
+  (days, seed) = (each(1..4), each(0..4))
+  summit = summit_after(days, seed)
+  (tab, held) = (open_summit(summit), summit.earlier_days[days - 1])
+  for court in Court.all {
+    paragraphs = tab.texts(css("#letter-{court.name} p"))
+    if summit.agenda.demands.first_where(made => made.court == court) is some(demand) {
+      told = read_account(news(Dispatch(held, court), held.day).join(" "), court, "I")
+      expect is_fair_reading(paragraphs[1], told, held, court, demand.ceremony)
+      expect paragraphs[2] == terms(demand)
+    } else {
+      expect paragraphs[1] == "No instructions for today."
+    }
+  }
+
+  tab.click("Prepare the afternoon")
+  expect tab.texts(css(".unmet .words")).filter(words => words.contains(" must "))
+    == summit.agenda.demands.map(terms)
 }

@@ -1,5 +1,9 @@
 import test_tabs { css }
-import ../steps { begin, please_everyone_on_monday, swap }
+import ../prose/reader { is_eyewitness_truth, read_account, read_clause }
+import ../rules/dispatch { Event }
+import ../rules/ranking { standing }
+import ../rules/samples { careless_afternoon, summit_after }
+import ../steps { begin, open_summit, please_everyone_on_monday, swap }
 
 with test_tabs
 
@@ -49,4 +53,38 @@ test "angry dispatches can't be sent, and the day is staged again as it was left
   expect not tab.is_visible("Send the couriers")
   tab.click("Stage the day again")
   expect tab.is_visible("Last: Lull")
+}
+
+fn read_margin(words: Str) -> List<Event> {
+  clauses = words.strip_prefix("He does not mention that ") else panic("not a margin: {words}")
+  clauses[..clauses.size - 1].split_text(", or that ").list().map(read_clause)
+}
+
+test "on any night, each letter, its margin and its postscript are true of the afternoon" {
+  set_time_limit(2m)
+  (days, seed) = (each(0..4), each(0..3))
+  var summit = summit_after(days, seed)
+  summit.prepare()
+  if seed > 0 {
+    summit.arrange(careless_afternoon(summit.plan.day, seed).lineups)
+  }
+
+  summit.hold_ceremonies()
+  (tab, plan) = (open_summit(summit), summit.plan)
+  for author in Court.all {
+    letter = "#letter-{author.name}"
+    told = read_account(tab.texts(css("{letter} .news")).join(" "), author, "I")
+    expect Set.of(told) == Set.of(Dispatch(plan, author).events)
+
+    omitted = tab.texts(css("{letter} .margin")).flat_map(read_margin)
+    expect omitted == left_unsaid(plan, author)
+    expect omitted.all(event => is_eyewitness_truth(plan, author, event) and not told.has(event))
+
+    expect tab.texts(css("{letter} .conclusion")) == [conclusion(author, standing(plan, author))]
+    expect tab.has_text(css(letter), "most important") == (standing(plan, author) == :first)
+
+    demands = summit.agenda.demands.filter(demand => demand.court == author)
+    expect tab.texts(css("{letter} .postscript")).map(words => words == "P.S. Your demand was met.")
+      == demands.map(demand => demand.is_met(plan))
+  }
 }
