@@ -1,4 +1,5 @@
-import ./samples { happy_monday }
+import ./protocol { Day }
+import ./samples { agreeable_afternoon, careless_afternoon, happy_monday }
 
 test "a contented ambassador boasts of his place, and leaves out who did better" {
   expect Dispatch(happy_monday(), :lull).events == [
@@ -34,4 +35,37 @@ test "a slighted ambassador reports just where his rival did better" {
     Event { ceremony: :fire, guest: :hrimm, place: 4 },
   ]
   expect dispatch.about(:bows).is_empty()
+}
+
+test "a complaint has both places wherever the rival did better, and nothing else" (
+  day: Day,
+  seed: Int,
+) {
+  plan = careless_afternoon(day, seed)
+  for author in Court.all {
+    dispatch = Dispatch(plan, author)
+    :below(rival) = dispatch.standing else continue
+    expect not dispatch.events.is_empty()
+    for ceremony in Ceremony.all {
+      named = Set.of(dispatch.about(ceremony).map(event => event.guest))
+      was_outdone = honor(plan, author, rival, ceremony) > honor(plan, author, author, ceremony)
+      expect named == if was_outdone { Set.of([author, rival]) } else { Set<Court>() }
+    }
+  }
+}
+
+test "a contented ambassador never passes over a ceremony that he won or missed" (
+  day: Day,
+  seed: Int,
+) {
+  plan = agreeable_afternoon(day, seed)
+  for author in Court.all {
+    for ceremony in day.ceremonies() {
+      own = honor(plan, author, author, ceremony)
+      has_won = own > 0 and Court.all.all(guest => honor(plan, author, guest, ceremony) <= own)
+      if has_won or not plan.attends(ceremony, author) {
+        expect Dispatch(plan, author).about(ceremony).any(event => event.guest == author)
+      }
+    }
+  }
 }

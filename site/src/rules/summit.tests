@@ -1,5 +1,5 @@
 import ./protocol { Day }
-import ./samples { happy_monday }
+import ./samples { happy_monday, summit_after }
 
 fn play_day(edit summit: Summit, plan: Plan, seed: Int) {
   summit.prepare()
@@ -45,4 +45,15 @@ test "a signed treaty stays as it is, whatever is tried" {
   treaty = copy summit
   play_day(edit summit, Plan.draft(:thursday), 0)
   expect treaty.phase == :signed and summit == treaty
+}
+
+test "every night's seed reaches the courts" {
+  morning = summit_after(each(0..3), 0)
+  replies = List.filled_by(10, seed => {
+    var summit = copy morning
+    play_day(edit summit, morning.agenda.solution, seed)
+    summit.agenda.demands
+  })
+
+  expect Set.of(replies).size >= 8
 }
