@@ -1,9 +1,11 @@
 // Steps that the page's tests share.
 import json
 import test_tabs { BrowserTab, css, open_tab }
+import ./prose/names { court_name }
 import ./rules/agenda { Agenda }
 import ./rules/plan { Plan }
 import ./rules/protocol { Court, Day }
+import ./rules/ranking { ranking, standing, tally }
 import ./rules/summit { Summit }
 
 pub fn begin() -> BrowserTab {
@@ -17,6 +19,20 @@ pub fn ledger(tab: BrowserTab, judge: Court) -> Text {
   guests = tab.texts(css("#ledger-{judge.name} .guest"))
   tallies = tab.texts(css("#ledger-{judge.name} .tally"))
   List.filled_by(guests.size, i => "{guests[i]} {tallies[i]}").join(", ")
+}
+
+// What that ranking should read, by the rules.
+pub fn true_ledger(plan: Plan, judge: Court) -> Text {
+  ranking(plan, judge).map(guest => "{court_name(guest)} {tally(plan, judge, guest)}").join(", ")
+}
+
+// What the five nameplates should read, by the rules.
+pub fn true_verdicts(plan: Plan) -> List<Text> {
+  Court.all.map(judge => match standing(plan, judge) {
+    :first => "Counts himself first"
+    :level_with(rival) => "Level with {court_name(rival)}"
+    :below(rival) => "Below {court_name(rival)}!"
+  })
 }
 
 pub fn swap(tab: BrowserTab, ceremony: Str, from: Str, to: Str) {

@@ -62,3 +62,21 @@ fn meddle(edit plan: Plan, edit rng: Rng) {
     if rng.chance(0.15) { :to_garden(guest) } else { :to_place(guest, rng.below(5)) },
   )
 }
+
+// The ways in which an afternoon can turn out.
+pub type Staging = as_advised | agreeable | as_yesterday | careless
+
+// A summit whose next afternoon has been arranged, and not yet held.
+pub fn summit_staged(days: Int, staging: Staging) -> Summit {
+  var summit = summit_after(days, Int(staging))
+  plan = match staging {
+    :as_advised => summit.agenda.solution
+    :agreeable => wander_within(summit.agenda, days)
+    :as_yesterday => summit.plan
+    :careless => careless_afternoon(summit.plan.day, days)
+  }
+
+  summit.prepare()
+  summit.arrange(plan.lineups)
+  summit
+}

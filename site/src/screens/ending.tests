@@ -2,7 +2,9 @@ import test_tabs { BrowserTab, css }
 import ../prose/reader { read_account, read_clause_about }
 import ../rules/agenda { Agenda }
 import ../rules/samples { summit_after }
-import ../steps { begin, follow_advice, open_saved, open_summit, please_everyone_on_monday, swap }
+import ../steps {
+  begin, follow_advice, open_saved, open_summit, please_everyone_on_monday, swap, true_ledger,
+}
 
 with test_tabs
 
@@ -87,6 +89,8 @@ test "after any summit, the five histories and the daybook are true of its Thurs
     told = read_account(tab.texts(css("{history} .evidence")).join(" "), court, book(court).hero)
     expect Set.of(told) == Set.of(dispatch.events)
     expect tab.texts(css("{history} .footnote")).first() == footnote(dispatch)
+    expect tab.texts(css("{history} figcaption"))
+      == ["The signatories, in order of greatness: {true_ledger(plan, court)}."]
   }
 
   entries = tab.texts(css(".entry"))

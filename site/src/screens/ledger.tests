@@ -1,5 +1,7 @@
 import test_tabs { css }
-import ../steps { begin, ledger }
+import ../rules/agenda { Agenda }
+import ../rules/samples { Staging, summit_staged }
+import ../steps { begin, ledger, open_saved, open_summit, true_ledger, true_verdicts }
 
 with test_tabs
 
@@ -21,4 +23,23 @@ test "a ledger picks out the ceremony that's on the stage" {
   expect tab.texts(css("#ledger-lull .current")) == ["The warmest seat"]
   expect tab.attribute(css("#ledger-lull .own .here"), "style") == "width: 15%;"
   expect tab.attribute(css("#ledger-lull .own .elsewhere"), "style") == "width: 10%;"
+}
+
+test "on any afternoon, the ledgers show the counts that the rules go by" {
+  set_time_limit(2m)
+  summit = summit_staged(each(0..4), Staging.all[each(0..4)])
+  tab = open_summit(summit)
+  for judge in Court.all { expect ledger(tab, judge) == true_ledger(summit.plan, judge) }
+  expect tab.texts(css(".verdict")) == true_verdicts(summit.plan)
+}
+
+test "by Thursday, each ledger lists all four of its court's customs" {
+  tab = open_saved("afternoon", Plan.draft(:thursday), Agenda(:thursday))
+  expect Court.all.map(judge => tab.texts(css("#ledger-{judge.name} .customs li")).join(", ")) == [
+    "The deepest bow ×2, The largest gift, The longest toast, The portrait’s center",
+    "The last arrival ×2, The warmest seat, The longest toast, The portrait’s center",
+    "The first arrival, The warmest seat ×2, The largest gift, The shortest toast",
+    "The first arrival ×2, The deepest bow, The shortest toast, The portrait’s center",
+    "The last arrival, The slightest bow ×2, The smallest gift, The portrait’s edge",
+  ]
 }

@@ -70,6 +70,8 @@ test "on any morning, each court answers last night's letter, and its demand joi
   (days, seed) = (each(1..4), each(0..4))
   summit = summit_after(days, seed)
   (tab, held) = (open_summit(summit), summit.earlier_days[days - 1])
+  added = ["the gifts", "the toasts", "the portrait"][days - 1]
+  expect tab.has_text(css(".lede"), "again, with {added} as well")
   for court in Court.all {
     paragraphs = tab.texts(css("#letter-{court.name} p"))
     if summit.agenda.demands.first_where(made => made.court == court) is some(demand) {

@@ -2,8 +2,8 @@ import test_tabs { css }
 import ../prose/reader { is_eyewitness_truth, read_account, read_clause }
 import ../rules/dispatch { Event }
 import ../rules/ranking { standing }
-import ../rules/samples { careless_afternoon, summit_after }
-import ../steps { begin, open_summit, please_everyone_on_monday, swap }
+import ../rules/samples { Staging, summit_staged }
+import ../steps { begin, open_summit, please_everyone_on_monday, swap, true_verdicts }
 
 with test_tabs
 
@@ -62,13 +62,7 @@ fn read_margin(words: Str) -> List<Event> {
 
 test "on any night, each letter, its margin and its postscript are true of the afternoon" {
   set_time_limit(2m)
-  (days, seed) = (each(0..4), each(0..3))
-  var summit = summit_after(days, seed)
-  summit.prepare()
-  if seed > 0 {
-    summit.arrange(careless_afternoon(summit.plan.day, seed).lineups)
-  }
-
+  var summit = summit_staged(each(0..4), Staging.all[each(0..4)])
   summit.hold_ceremonies()
   (tab, plan) = (open_summit(summit), summit.plan)
   for author in Court.all {
@@ -84,7 +78,32 @@ test "on any night, each letter, its margin and its postscript are true of the a
     expect tab.has_text(css(letter), "most important") == (standing(plan, author) == :first)
 
     demands = summit.agenda.demands.filter(demand => demand.court == author)
-    expect tab.texts(css("{letter} .postscript")).map(words => words == "P.S. Your demand was met.")
-      == demands.map(demand => demand.is_met(plan))
+    postscripts: List<Text> = demands.map(demand => if demand.is_met(plan) {
+      "P.S. Your demand was met."
+    } else {
+      "P.S. Your demand was not met, so I cannot sign."
+    })
+
+    expect tab.texts(css("{letter} .postscript")) == postscripts
   }
+}
+
+test "on any night, the headline says how the day went, and only agreement lets the couriers go" {
+  set_time_limit(2m)
+  var summit = summit_staged(each(0..4), Staging.all[each(0..4)])
+  summit.hold_ceremonies()
+  tab = open_summit(summit)
+  verdicts = tab.texts(css(".verdict"))
+  expect verdicts == true_verdicts(summit.plan)
+
+  is_slighted = verdicts.any(words => words.starts_with("Below"))
+  is_agreed = not is_slighted and tab.count(css(".postscript .bad")) == 0
+  is_tied = verdicts.any(words => words.starts_with("Level"))
+  expect tab.is_visible("This would mean war") == is_slighted
+  expect tab.is_visible("A demand has gone unmet") == (not is_slighted and not is_agreed)
+  expect tab.is_visible("Nobody came second") == (is_agreed and is_tied)
+  expect tab.is_visible("Everyone came first") == (is_agreed and not is_tied)
+  expect tab.has_text(css(".lede"), "all five will agree") == is_agreed
+  expect tab.is_visible("Send the couriers") == (is_agreed and summit.plan.day != :thursday)
+  expect tab.is_visible("Sign the treaty") == (is_agreed and summit.plan.day == :thursday)
 }
