@@ -1,5 +1,9 @@
 import test_tabs { css, open_tab }
-import ../steps { begin, follow_advice, reach_tuesday, swap }
+import ../prose/answers { terms }
+import ../prose/names { court_name, place_name }
+import ../rules/ranking { puts_everyone_first, slights_nobody }
+import ../rules/samples { Staging, summit_staged }
+import ../steps { begin, follow_advice, open_summit, reach_tuesday, swap }
 
 with test_tabs
 
@@ -40,4 +44,56 @@ test "the chamberlain's advice changes nothing until it's accepted" {
   follow_advice(tab)
   expect tab.texts(css(".verdict")) == List.filled(5, "Counts himself first")
   expect tab.count(css(".unmet")) == 0
+}
+
+test "on any afternoon, the checklist ticks just the conditions that are met" {
+  set_time_limit(2m)
+  summit = summit_staged(each(0..4), Staging.all[each(0..4)])
+  var met = List<Text>()
+  if slights_nobody(summit.plan) { met.push("Nobody may count himself below another.") }
+  met.append(summit.agenda.demands.filter(demand => demand.is_met(summit.plan)).map(terms))
+  if puts_everyone_first(summit.plan) { met.push("For glory alone: all five first, with no ties.") }
+
+  tab = open_summit(summit)
+  expect tab.texts(css(".met .words")) == met
+  expect tab.count(css("#checklist li")) == summit.agenda.demands.size + 2
+}
+
+test "the chamberlain shows each ceremony of the winning plan, peacocks and all" {
+  set_time_limit(2m)
+  summit = summit_staged(3, :careless)
+  (tab, solution) = (open_summit(summit), summit.agenda.solution)
+  expect solution.lineups.any(lineup => lineup.away is not none)
+  for ceremony in solution.day.ceremonies() {
+    tab.click(capitalized(ceremony.name))
+    tab.click("Ask the old chamberlain")
+    (names, places) = (tab.texts(css("dialog strong")), tab.texts(css("dialog li span")))
+    for guest in Court.all {
+      row = names.find(court_name(guest)) else panic("a guest is missing")
+      place = solution.place_of(ceremony, guest)
+      expect places[row] == (place.map(at => place_name(ceremony, at)) else "Peacocks")
+    }
+
+    tab.click("Thank him")
+  }
+}
+
+test "the advice can be undone, on a later day too" {
+  tab = open_summit(summit_staged(2, :careless))
+  before = tab.texts(css(".tally"))
+  tab.click("Ask the old chamberlain")
+  tab.click("Arrange it so")
+  expect tab.texts(css(".tally")) != before
+  tab.click("Undo")
+  expect tab.texts(css(".tally")) == before
+}
+
+test "when another tab starts over, this one leaves a ceremony that Monday doesn't have" {
+  first = open_summit(summit_staged(1, :careless))
+  first.click("Gifts")
+  second = open_tab("/")
+  second.click("Start over")
+  second.click("Begin again")
+  second.click("Receive the ambassadors")
+  expect first.is_visible("First: Karsk")
 }

@@ -23,6 +23,15 @@ test "choosing a guest shows what each place is worth to him, and choosing a pla
   expect tab.is_visible("Last: Lull")
 }
 
+test "a lesser custom shows single marks, and a ceremony that he doesn't count shows none" {
+  tab = begin()
+  tab.click("Last: Hrimm")
+  expect tab.texts(css(".worth")) == ["+4", "+3", "+2", "+1", "+0"]
+  tab.press("escape")
+  tab.click("On time: Aubrenne")
+  expect tab.count(css(".held")) == 1 and tab.count(css(".worth")) == 0
+}
+
 test "a guest among the peacocks neither counts the ceremony nor is counted in it" {
   tab = begin()
   tab.click("Early: Lull")
