@@ -7,13 +7,14 @@ import ../rules/protocol { Ceremony, Court, Place }
 import ../rules/ranking { honor }
 import ./lore { maxim }
 
+// What a guest is said to have done, for each place in the order of the stage.
 table places_in_words(ceremony: Ceremony) -> [Str; 5] {
-  :gate     => ["first", "early", "on time", "late", "last"]
-  :bows     => ["to the floor", "to the knee", "to the waist", "a nod", "one raised eyebrow"]
-  :fire     => ["nearest the fire", "second chair from the fire", "halfway to the door", "chilly", "in the draft"]
-  :gifts    => ["an elephant", "a harp", "a clock", "a cheese", "a thimble"]
-  :toasts   => ["for an hour", "for half an hour", "for ten minutes", "in one sentence", "in one word"]
-  :portrait => ["far left", "left of center", "very center", "right of center", "far right"]
+  :gate     => ["arrived first", "arrived early", "arrived on time", "arrived late", "arrived last"]
+  :bows     => ["received a bow to the floor", "received a bow to the knee", "received a bow to the waist", "received a nod", "received one raised eyebrow"]
+  :fire     => ["sat nearest the fire", "had the second chair from the fire", "sat halfway to the door", "sat where it was chilly", "sat in the draft"]
+  :gifts    => ["was given an elephant", "was given a harp", "was given a clock", "was given a cheese", "was given a thimble"]
+  :toasts   => ["was toasted for an hour", "was toasted for half an hour", "was toasted for ten minutes", "was toasted in one sentence", "was toasted in one word"]
+  :portrait => ["was painted at the far left", "was painted just left of center", "was painted in the very center", "was painted just right of center", "was painted at the far right"]
 }
 
 table occasion_in_words(ceremony: Ceremony) -> Str {
@@ -60,7 +61,7 @@ pub fn is_eyewitness_truth(plan: Plan, author: Court, event: Event) -> Bool {
 // Reads "Hrimm sat nearest the fire".
 pub fn read_clause(words: Str) -> Event {
   [guest] = courts_named(words) else panic("not about one guest: {words}")
-  (ceremony, place) = read_place(words)
+  (ceremony, place) = read_place(words, guest.name)
   Event { ceremony, guest, place }
 }
 
@@ -92,11 +93,7 @@ fn read_sentence(sentence: Str, author: Court, subject: Str) -> List<Event> {
   }
 
   (own, others) = sentence.cut_text(", while ")
-  if not own.lower_ascii().starts_with("{subject.lower_ascii()} ") {
-    panic("not about its author: {sentence}")
-  }
-
-  (ceremony, place) = read_place(own)
+  (ceremony, place) = read_place(own, subject)
   var events: List<Event> = [Event { ceremony, guest: author, place }]
   if others is some(clauses) {
     for words in clauses.split_text(" and ") { events.push(read_clause_about(ceremony, words)) }
@@ -105,10 +102,12 @@ fn read_sentence(sentence: Str, author: Court, subject: Str) -> List<Event> {
   events
 }
 
-fn read_place(words: Str) -> (Ceremony, Place) {
+fn read_place(words: Str, subject: Str) -> (Ceremony, Place) {
   for ceremony in Ceremony.all {
     for place in 0..5 {
-      if words.ends_with(" {places_in_words(ceremony)[place]}") { return (ceremony, place) }
+      if words.equals_no_case_ascii("{subject} {places_in_words(ceremony)[place]}") {
+        return (ceremony, place)
+      }
     }
   }
 
