@@ -23,26 +23,40 @@ The summit is saved in the browser as you go.
 
 ## The rules that it keeps
 
-These are proved, for every way of staging the ceremonies.
+### Proved
+
+These hold for every way of staging the ceremonies.
 
 | Rule | Where, in site/src/rules |
 |-|-|
-| An ambassador's count depends only on the ceremonies that he attended. | ranking.stet |
+| Monday has three ceremonies, each morning adds one, and only the peacocks keep a guest away. No two guests share a place, and within a ceremony a move disturbs nobody but the place's holder, or the guest who was in the garden. | plan.stet |
+| A place earns 0 to 4, and double under a court's one chief custom. Three of the chief customs are those that the brief names. | customs.stet |
+| An ambassador's count adds up what the places earn under his customs. It depends only on the ceremonies that he attended, and a guest who is away earns nothing. | ranking.stet |
 | His customs are fixed: he gives a place the same worth on any day, whoever has it. | ranking.stet |
 | His ranking lists all five in the order of his count, and he calls himself first, level or below just when his count says so. | ranking.stet |
-| Every event in a dispatch happened, and its author was there, unless it's his own absence. | dispatch.stet |
-| The treaty is signed only on Thursday, with that day's demands met, and only if nobody counted himself below another on any of the four days. | summit.stet |
+| Every event in a dispatch happened, and its author was there, unless it's his own absence. If he's content, he gives another guest's place only when it was worse than his own. | dispatch.stet |
+| The margin lists those who did best at a ceremony where the author didn't, and leaves out just those whom he mentions there himself. | dispatch.stet |
+| The treaty is signed only on Thursday, with that day's demands met, and only if nobody counted himself below another on any of the four days. Those are the afternoons that the player staged, and their record is never rewritten. | summit.stet |
+| Nothing changes a signed summit, short of starting over. | summit.stet |
 | Sending the night's dispatches moves the summit on if nobody is slighted and the demands are met, and otherwise changes nothing. | summit.stet |
+| A day's demands stay the same all day, and none would be met by repeating the afternoon that was held yesterday. | summit.stet |
+| A demand takes up what that court's own ambassador wrote of that afternoon: his absence, another's absence, or another's place. The exception is a demand for the best place, which needs only a ceremony that the court counts. | summit.stet, replies.stet |
+| No court makes two demands in a day, and there are at most two on Tuesday, three on Wednesday and five on Thursday. | summit.stet, replies.stet |
 | Every day can be won, with its demands met and all five first alone. The search for such a plan isn't proved. Its answer is checked on every call, and a demand that it can't satisfy is never made. | agenda.stet |
-| No demand would be met by repeating yesterday's arrangements. | replies.stet |
-| No two guests share a place. | plan.stet |
 
-These are only tested:
+Two more are proved in site/src/app.stet, for every handler on the page: the seed for a night's replies is a number that was just drawn at random, and starting over comes only after a yes. These rest on Stet's experimental model of a page.
 
-- That the sums are the ones described above, which is checked against afternoons worked out by hand.
-- What a dispatch chooses to tell, what each kind of demand asks for, and that the courts make as many demands as they may.
-- The English. A generated test reads the places that a letter mentions back against the plan. The rest of a letter is opinion, and the historians' conclusions are their own.
-- All that the page draws and does: the ledgers, the letters, the histories, dragging, touch, the keyboard, Undo, the advice, saving and a second tab.
+The proofs stop at the rules' values, and say nothing of the words or the drawing. They also follow a summit only as it's played. One that's read from the browser is checked then for a rightful signature, for slights on earlier days and for a day that can be won, but not for where its demands came from.
+
+### Only tested
+
+- **The other customs,** against afternoons worked out by hand.
+- **What a dispatch chooses to tell.** A complaint has every ceremony at which the rival did better, and a boast has every one that its author won or missed.
+- **That the courts make as many demands as they may,** and that these differ from game to game.
+- **The letters, their margins, the histories and the daybook.** A reader with its own phrase book, prose/reader.tests, turns them back into events for many afternoons, and fails at a statement of fact that it can't follow. All fifteen conclusions are checked, so that only an ambassador who is first alone says that he was the most important. The rest of a letter is opinion, and the historians' openings and conclusions are their own.
+- **What each demand and custom means.** A demand is judged from its words and the stage's labels, for every placing of the guests that it names, and has to agree with the rules. So does what each court is said to prize.
+- **The replies' grounds,** against the letter that they answer.
+- **All that the page draws and does.** The ledgers, the checklist, the letters and the replies are read back on every day that has them. So are the histories and the count of triumphs at the end. Dragging, touch, the keyboard, Undo, the advice, saving and a second tab are tested by example.
 
 The scenery has only been looked at, and printing the histories on paper hasn't been tried.
 
