@@ -1,7 +1,8 @@
 import json
-import test_tabs { BrowserTab }
-import ./rules/samples { summit_staged }
-import ./steps { begin, swap }
+import test_tabs { BrowserTab, css }
+import ./rules/summit { Phase }
+import ./rules/samples { summit_after, summit_staged }
+import ./steps { begin, open_summit, swap }
 
 with test_tabs
 
@@ -21,4 +22,39 @@ test "a move in a tab that's still on Monday leaves Thursday's plan alone" {
   swap(tab, "Gate", "Early: Lull", "Last: Hrimm")
   expect saved_summit(tab) == thursday
   expect tab.is_visible("Thursday: the peace") and tab.is_disabled("Undo")
+}
+
+fn summit_in(phase: Phase, days: Int) -> Summit {
+  if phase == :signed { return summit_after(4, days) }
+  if phase == :morning { return summit_after(days, days) }
+  var staged = summit_staged(days, :agreeable)
+  if phase == :night { staged.hold_ceremonies() }
+  staged
+}
+
+// Presses a button, and sees through the move or the question that it begins.
+fn go_through_with(tab: BrowserTab, label: Str) {
+  tab.press_in(css("button", text: label), "enter")
+  if tab.count(css(".held")) > 0 {
+    tab.press_in(css("#spot-{if label == "First" { 1 } else { 0 }}"), "enter")
+  }
+
+  if tab.texts(css("dialog button")).last() is some(yes) { tab.press_in(yes, "enter") }
+}
+
+test "no button on any screen changes a summit that its tab hasn't shown" {
+  set_time_limit(2m)
+  shown = summit_in(Phase.all[each(0..4)], each(0..2))
+  newer = summit_in(Phase.all[each(0..4)], 3)
+  tab = open_summit(shown)
+  for label in tab.texts(css("button")) {
+    tab.store(:local, "summit", json.encode(shown))
+    tab.reload()
+
+    // This leaves something for Undo to take back.
+    if shown.phase == :afternoon { go_through_with(tab, "Late") }
+    save_unheard(tab, newer)
+    go_through_with(tab, label)
+    expect saved_summit(tab) == newer
+  }
 }
