@@ -11,6 +11,9 @@ import ./screens/opening { Opening }
 // A summit is only forgotten once the player has said yes.
 claim before game.start_over() { dialog.confirm returned true }
 
+// Nothing is saved without a look at whether another tab has moved on.
+claim never uses Storage.set except [game.play]
+
 // The courts' whims are drawn afresh each night.
 claim before Summit.send_dispatches(_, seed) { Random.below returned seed }
 

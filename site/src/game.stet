@@ -33,35 +33,42 @@ pub fn restage(lineup: Lineup) {
   @history.record(snapshot())
   var lineups = copy @plan.lineups
   lineups[Int(@on_stage)] = lineup
-  @saved.change(it => it.arrange(lineups))
+  play(it => it.arrange(lineups))
 }
 
 pub fn take_back() {
   var restored = snapshot()
   if not @history.undo(edit restored) { return }
   @chosen_ceremony = restored.ceremony
-  @saved.change(it => it.arrange(restored.lineups))
+  play(it => it.arrange(restored.lineups))
 }
 
 pub fn prepare() {
-  @saved.change(it => it.prepare())
+  play(it => it.prepare())
   turn_page()
 }
 
 pub fn hold_ceremonies() {
-  @saved.change(it => it.hold_ceremonies())
+  play(it => it.hold_ceremonies())
   turn_page()
 }
 
 pub fn send_dispatches() {
   seed = Random.below(1_000_000)
-  @saved.change(it => it.send_dispatches(seed))
+  play(it => it.send_dispatches(seed))
   begin_day()
 }
 
 pub fn start_over() {
-  @saved.set(Summit())
+  play(it => it = Summit())
   begin_day()
+}
+
+// Another tab may have moved on without this one's hearing of it. A step that was meant for the
+// summit on the screen is then dropped, and the screen catches up.
+fn play(step: pure fn(edit Summit)) {
+  shown = copy @summit
+  @saved.change(it => if it == shown { step(edit it) })
 }
 
 fn snapshot() -> Snapshot { Snapshot { ceremony: @on_stage, lineups: @plan.lineups } }

@@ -2,7 +2,7 @@ import json
 import test_tabs { BrowserTab, css }
 import ./rules/summit { Phase }
 import ./rules/samples { summit_after, summit_staged }
-import ./steps { begin, open_summit, swap }
+import ./steps { begin, open_summit, please_everyone_on_monday, swap }
 
 with test_tabs
 
@@ -44,7 +44,10 @@ fn go_through_with(tab: BrowserTab, label: Str) {
 
 test "no button on any screen changes a summit that its tab hasn't shown" {
   set_time_limit(2m)
-  shown = summit_in(Phase.all[each(0..4)], each(0..2))
+  phase = Phase.all[each(0..4)]
+
+  // Monday morning has a screen of its own.
+  shown = summit_in(phase, if phase == :morning { each(0..2) } else { 0 })
   newer = summit_in(Phase.all[each(0..4)], 3)
   tab = open_summit(shown)
   for label in tab.texts(css("button")) {
@@ -57,4 +60,15 @@ test "no button on any screen changes a summit that its tab hasn't shown" {
     go_through_with(tab, label)
     expect saved_summit(tab) == newer
   }
+}
+
+test "the game goes on when it can't be saved, and is saved once it can be" {
+  tab = begin()
+  tab.set_storage_full(true)
+  please_everyone_on_monday(tab)
+  tab.click("Hold the ceremonies")
+  expect tab.is_visible("Your changes couldn't be saved on this device.")
+  tab.set_storage_full(false)
+  tab.click("Send the couriers")
+  expect saved_summit(tab)?.plan.day == :tuesday
 }
