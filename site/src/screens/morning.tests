@@ -1,3 +1,4 @@
+import json
 import test_tabs { css }
 import ../prose/letters { news }
 import ../prose/reader { is_fair_reading, read_account }
@@ -86,4 +87,14 @@ test "on any morning, each court answers last night's letter, and its demand joi
   tab.click("Prepare the afternoon")
   expect tab.texts(css(".unmet .words")).filter(words => words.contains(" must "))
     == summit.agenda.demands.map(terms)
+}
+
+test "a saved summit with a demand that no reply has room for isn't believed" {
+  summit = summit_after(1, 0)
+  first = json.encode(summit.agenda.demands[0])
+  second = json.encode(Demand { ..summit.agenda.demands[0], wish: :attend })
+  tab = open_summit(summit)
+  expect tab.is_visible("Prepare the afternoon")
+  tab.store(:local, "summit", json.encode(summit).replace(first, "{second},{first}"))
+  expect tab.is_visible("Receive the ambassadors")
 }
