@@ -1,3 +1,4 @@
+import ./demands { Demand }
 import ./protocol { Day }
 import ./samples { happy_monday, summit_after }
 
@@ -56,4 +57,31 @@ test "every night's seed reaches the courts" {
   })
 
   expect Set.of(replies).size >= 8
+}
+
+// Whether a save is read, if it has these courts ask to be at the gate, and records these days.
+fn is_believed(day: Day, demanding: [Court], recorded: [Day]) -> Bool {
+  saved = json.fill(
+    `{"phase": "morning", "plan": ?, "agenda": {"demands": ?, "solution": ?}, "earlier_days": ?}`,
+    Plan.draft(day),
+    demanding.map(court => Demand { court, ceremony: :gate, wish: :attend }),
+    Agenda(day).solution,
+    recorded.map(earlier => Agenda(earlier).solution),
+  )
+
+  json.try_decode<Summit>(saved) is not none
+}
+
+test "a save is read just when each of its demands has a reply to itself" {
+  day = Day.all[each(0..4)]
+  demanding = List.filled_by(each(0..4), _ => Court.all[each(0..5)])
+  is_announced =
+    Set.of(demanding).size == demanding.size and (day != :monday or demanding.is_empty())
+  expect is_believed(day, demanding, Day.all[..Int(day)]) == is_announced
+}
+
+test "a save is read just when it records each earlier day, in order" {
+  day = Day.all[each(0..4)]
+  recorded = List.filled_by(each(0..4), _ => Day.all[each(0..4)])
+  expect is_believed(day, [], recorded) == (recorded == Day.all[..Int(day)])
 }
