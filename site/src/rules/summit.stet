@@ -23,6 +23,10 @@ pub type Summit {
   }
   claim every plan in @earlier_days { has_nobody_below(plan) }
   claim @plan.day == @agenda.day() and @earlier_days.size == Int(@plan.day)
+  claim every i in 0..@earlier_days.size { Int(@earlier_days[i].day) == i }
+  // Each demand was announced. A reply has room for one, and no replies come on Monday.
+  // allow(slow-guard): A sixth demand repeats a court, and so ends the loops.
+  claim is_one_per_court(@agenda.demands) and (@plan.day != :monday or @agenda.demands.is_empty())
   // Nothing reopens a signed treaty.
   claim every method {
     if old @phase == :signed { identical(self, old self) }
@@ -35,11 +39,12 @@ pub type Summit {
       old @phase == :night and @earlier_days == old @earlier_days + [old @plan]
     }
   }
-  // Each court makes at most one demand for a new day. It answers the dispatch from the afternoon
-  // that was held, and staging that again wouldn't meet it.
+  // A new day's demands answer the dispatches from the afternoon that was held, and staging that
+  // again wouldn't meet any. That isn't asked of a save, or a change to what dispatches tell would
+  // cost players their summits.
   claim every method {
     if @plan.day != old @plan.day {
-      is_one_per_court(@agenda.demands) and every demand in @agenda.demands {
+      every demand in @agenda.demands {
         answers(demand, Dispatch(old @plan, demand.court))
           and not demand.is_met(Plan { ..old @plan, day: @plan.day })
       }

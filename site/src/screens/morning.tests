@@ -96,5 +96,6 @@ test "a saved summit with a demand that no reply has room for isn't believed" {
   tab = open_summit(summit)
   expect tab.is_visible("Prepare the afternoon")
   tab.store(:local, "summit", json.encode(summit).replace(first, "{second},{first}"))
+  tab.reload()
   expect tab.is_visible("Receive the ambassadors")
 }
