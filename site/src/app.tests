@@ -65,3 +65,18 @@ test "clicking at random breaks nothing" {
   tab.run_random_steps(60)
   expect tab.count(css("main")) == 1
 }
+
+test "the opening says so if it stands in for a summit that couldn't be read" {
+  tab = begin()
+  saved = tab.stored(:local, "summit") else panic("nothing was saved")
+  tab.store(:local, "summit", saved[..saved.size / 2])
+  tab.reload()
+  expect tab.texts(css(".alert"))
+    == ["The summit that was saved in this browser could not be read, so this is a new one."]
+
+  tab.click("Receive the ambassadors")
+  tab.click("Start over")
+  tab.click("Begin again")
+  expect tab.is_visible("Receive the ambassadors") and tab.count(css(".alert")) == 0
+  expect open_tab("/", browser: "new").count(css(".alert")) == 0
+}
