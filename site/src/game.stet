@@ -14,6 +14,7 @@ live saved = storage.slot("summit", Summit(), on.outside_change: @history.clear(
 
 pub live summit = @saved.value
 pub live plan = @summit.plan
+pub live is_save_unreadable = @saved.is_unreadable
 pub live can_undo = @history.can_undo()
 
 // Another tab may have gone back to a day that doesn't hold the chosen ceremony.

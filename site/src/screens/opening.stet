@@ -8,6 +8,11 @@ import ../rules/protocol { Ceremony, Court }
 
 pub view Opening() {
   <header>
+    if game.is_save_unreadable {
+      <p class="alert warning">
+        "The summit that was saved in this browser could not be read, so this is a new one."
+      </p>
+    }
     <p class="eyebrow">"A summit in four afternoons"</p>
     <h1 id="heading" tabindex="-1">"Everyone Came First"</h1>
     <p class="lede">
