@@ -97,3 +97,13 @@ test "when another tab starts over, this one leaves a ceremony that Monday doesn
   second.click("Receive the ambassadors")
   expect first.is_visible("First: Karsk")
 }
+
+test "on a narrow screen, the button that the keyboard reaches isn't behind the stage" {
+  tab = begin()
+  tab.resize(390, 700)
+  tab.focus("Peacocks: nobody")
+  tab.scroll_by(css("#stage"), 0.0, 450.0)
+  tab.press("tab")
+  expect tab.is_focused("Ask the old chamberlain")
+  expect not tab.bounding_box(css(":focus")).overlaps(tab.bounding_box(css(".theater")))
+}
