@@ -107,3 +107,22 @@ test "on a narrow screen, the button that the keyboard reaches isn't behind the 
   expect tab.is_focused("Ask the old chamberlain")
   expect not tab.bounding_box(css(":focus")).overlaps(tab.bounding_box(css(".theater")))
 }
+
+test "the keyboard's focus is in sight at each control, however the window is sized and scrolled" {
+  set_time_limit(2m)
+  (width, height) = [(320, 640), (390, 700), (900, 1000), (740, 360), (1280, 600)][each(0..5)]
+  tab = open_summit(summit_staged(3, :careless))
+  swap(tab, "Gate", css("#spot-1"), css("#spot-2"))
+  tab.resize(width, height)
+  for distance in [150.0, 300.0, 450.0, 600.0, 750.0] {
+    tab.focus("Start over")
+    tab.scroll_by(css("#stage"), 0.0, distance)
+    while not tab.is_focused("Hold the ceremonies") {
+      tab.press("tab")
+      focused = tab.bounding_box(css(":focus"))
+      expect 0.0 <= focused.y + focused.height / 2.0 <= F64(height)
+      expect tab.count(css(".theater :focus")) == 1
+        or not focused.overlaps(tab.bounding_box(css(".theater")))
+    }
+  }
+}
