@@ -49,4 +49,7 @@ h1 { font-size: 1.65rem; line-height: 1.3 }
 
 @media (max-width: 960px) and (orientation: portrait) {
   .theater { position: sticky; top: 0; z-index: 5; background: var(--baize); box-shadow: 0 6px 10px #0006 }
+
+  /* A control that gets the focus comes out from under the stage, which is 42% as high as it's wide. */
+  .orders :focus-visible { scroll-margin-top: calc(42vw + 3rem) }
 }
