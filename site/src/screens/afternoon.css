@@ -36,6 +36,7 @@ h1 { font-size: 1.65rem; line-height: 1.3 }
   color: var(--ink);
   font-weight: 700;
   outline-color: var(--ink);
+  outline-offset: -6px; /* At the tab's edge, a dark ring would be lost against the page. */
 }
 
 /* A dot marks each ceremony in which a demand is still unmet. */
