@@ -106,3 +106,11 @@ test "after any summit, the five histories and the daybook are true of its Thurs
     }))
   }
 }
+
+test "a printout ends with the daybook, so that no blank space spills onto another sheet" {
+  tab = open_summit(summit_after(4, 1))
+  tab.resize(each(720, 1000), 1000)
+  tab.set_printing(true)
+  (whole, last) = (tab.bounding_box(css("html")), tab.bounding_box(css("#daybook")))
+  expect whole.y + whole.height == last.y + last.height
+}
