@@ -81,6 +81,7 @@ dialog { border: 1px solid var(--gold); background: var(--baize); color: var(--p
 @media print {
   body { background: none }
   body, .lede, .eyebrow { color: var(--ink) }
+  main { padding-bottom: 0 }
   .paper { box-shadow: none }
   button { display: none }
 }
