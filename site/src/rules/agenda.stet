@@ -30,8 +30,14 @@ pub fn Agenda.new(day: Day) -> Agenda {
 
 pub fn Agenda.day(self) -> Day { @solution.day }
 
-// Takes on a demand only if `proposed` shows that the day can still be won.
+// Takes on a demand just when `proposed` shows that the day can still be won.
 pub fn Agenda.admit(edit self, demand: Demand, proposed: Plan) -> Bool {
+  claim result
+    == (proposed.day == old @solution.day
+      and puts_everyone_first(proposed)
+      and demand.is_met(proposed)
+      and every made in old @demands { made.is_met(proposed) })
+
   claim @day() == old @day()
   claim if result { @demands == old @demands + [demand] } else { identical(self, old self) }
 

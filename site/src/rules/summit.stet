@@ -39,12 +39,12 @@ pub type Summit {
       old @phase == :night and @earlier_days == old @earlier_days + [old @plan]
     }
   }
-  // A new day's demands answer the dispatches from the afternoon that was held, and staging that
-  // again wouldn't meet any. That isn't asked of a save, or a change to what dispatches tell would
-  // cost players their summits.
+  // A new day's demands are within its limit. They answer the dispatches from the afternoon that
+  // was held, and staging that again wouldn't meet any. None of this is asked of a save, or a
+  // change to the limits or the dispatches would cost players their summits.
   claim every method {
     if @plan.day != old @plan.day {
-      every demand in @agenda.demands {
+      @agenda.demands.size <= [0, 2, 3, 5][Int(@plan.day)] and every demand in @agenda.demands {
         answers(demand, Dispatch(old @plan, demand.court))
           and not demand.is_met(Plan { ..old @plan, day: @plan.day })
       }
