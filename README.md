@@ -9,6 +9,16 @@ It's a web page made of HTML and SVG, written in Stet. Stet's pages are experime
     stet test --thorough --scripts    # needs Chromium
     stet release                      # writes the site to site/dist
 
+## Open questions
+
+The spec doesn't settle these.
+
+- **Should an empty place count?** If the last place at the gate is empty, the guest before it does arrive last, but earns 3 and doesn't meet a demand for "the last arrival". The other way is to have guests move up.
+- **Should a tie sign the treaty?** It does, even for an ambassador who was kept from everything that he counts. So a summit can be won though not everyone writes that he was the most important. The other way is to require all five first alone, which every day allows.
+- **May a court demand the best place unprompted?** It may, at any ceremony that it counts, and then remarks on the letter's silence or on the new ceremony. The other way is to demand only what a letter mentions, which would leave each day's new ceremony without demands.
+- **Should a save's demands be checked against the letters?** They aren't, so a save that's edited by hand can have a reply misquote one. Checking would make saves unreadable whenever a later version changes what dispatches tell.
+- **Should the last moves outlast a crash?** Stet's guide says that a browser that's killed can lose a minute of saves. Its `:unsent` storage wouldn't, but summits that are already saved would have to be moved there.
+
 ## How to play
 
 Pick a ceremony, and drag an ambassador to another place. You can also click, tap or press Enter on him and then on the place. The five ledgers show how each of them ranks the guests. When you're content, hold the ceremonies and read the dispatches. If they're angry, stage the day again, as often as you like.
@@ -19,7 +29,7 @@ Pick a ceremony, and drag an ambassador to another place. You can also click, ta
 - Each morning adds a ceremony, and brings demands that last for that day: up to two on Tuesday, three on Wednesday and five on Thursday. The courts draw them from what their ambassadors wrote, or left out, so they differ from game to game.
 - If you're stuck, the old chamberlain shows one ceremony of a plan that wins.
 
-The summit is saved in the browser as you go.
+The summit is saved in the browser as you go, and every tab plays the same one. If a tab has fallen behind another, a press in it only brings it up to date. If the save can't be read, the opening screen says so, and a new summit begins.
 
 ## The rules that it keeps
 
@@ -44,9 +54,9 @@ These hold for every way of staging the ceremonies.
 | No court makes two demands in a day, and there are at most two on Tuesday, three on Wednesday and five on Thursday. | summit.stet, replies.stet |
 | Every day can be won, with its demands met and all five first alone. The search for such a plan isn't proved. Its answer is checked on every call, and a demand that it can't satisfy is never made. | agenda.stet |
 
-Two more are proved in site/src/app.stet, for every handler on the page: the seed for a night's replies is a number that was just drawn at random, and starting over comes only after a yes. These rest on Stet's experimental model of a page.
+Three more are proved in site/src/app.stet, for every handler on the page: the seed for a night's replies is a number that was just drawn at random, the step that starts over is taken only after a yes, and nothing is saved except by `play` in game.stet. That `play` spares another tab's work, and that no other step forgets the summit, are only tested. These three rest on Stet's experimental model of a page.
 
-The proofs stop at the rules' values, and say nothing of the words or the drawing. They also follow a summit only as it's played. One that's read from the browser is checked then for a rightful signature, for slights on earlier days and for a day that can be won, but not for where its demands came from.
+The proofs stop at the rules' values, and say nothing of the words or the drawing. They also follow a summit only as it's played. One that's read from the browser is checked then for a rightful signature, for earlier days that are in order and slight nobody, for a day that can be won, and for at most one demand per court and none on Monday. It isn't checked for where its demands came from, or against the day's limit.
 
 ### Only tested
 
@@ -56,9 +66,9 @@ The proofs stop at the rules' values, and say nothing of the words or the drawin
 - **The letters, their margins, the histories and the daybook.** A reader with its own phrase book, prose/reader.tests, turns them back into events for many afternoons, and fails at a statement of fact that it can't follow. All fifteen conclusions are checked, so that only an ambassador who is first alone says that he was the most important. The rest of a letter is opinion, and the historians' openings and conclusions are their own.
 - **What each demand and custom means.** A demand is judged from its words and the stage's labels, for every placing of the guests that it names, and has to agree with the rules. So does what each court is said to prize.
 - **The replies' grounds,** against the letter that they answer.
-- **All that the page draws and does.** The ledgers, the checklist, the letters and the replies are read back on every day that has them. So are the histories and the count of triumphs at the end. Dragging, touch, the keyboard, Undo, the advice, saving and a second tab are tested by example.
+- **All that the page draws and does.** The ledgers, the checklist, the letters and the replies are read back on every day that has them. So are the histories and the count of triumphs at the end. Dragging, touch, the keyboard, Undo, the advice, saving and a second tab are tested by example. Every screen's buttons are pressed in a tab that has fallen behind, and the afternoon's controls are tabbed through at five window sizes, to check that the focus stays in sight.
 
-The scenery has only been looked at, and printing the histories on paper hasn't been tried.
+The scenery and the focus rings have only been looked at. The histories have been printed to a PDF, but not on paper.
 
 ## The code
 
