@@ -29,7 +29,7 @@ Pick a ceremony, and drag an ambassador to another place. You can also click, ta
 - Each morning adds a ceremony, and brings demands that last for that day: up to two on Tuesday, three on Wednesday and five on Thursday. The courts draw them from what their ambassadors wrote, or left out, so they differ from game to game.
 - If you're stuck, the old chamberlain shows one ceremony of a plan that wins.
 
-The summit is saved in the browser as you go, and every tab plays the same one. If a tab has fallen behind another, a press in it only brings it up to date. If the save can't be read, the opening screen says so, and a new summit begins.
+The summit is saved in the browser as you go, and every tab plays the same one. If a tab has fallen behind another, its next move or turn of the page only brings it up to date. If the save can't be read, the opening screen says so, and a new summit begins.
 
 ## The rules that it keeps
 
