@@ -9,27 +9,36 @@ It's a web page made of HTML and SVG, written in Stet. Stet's pages are experime
     stet test --thorough --scripts    # needs Chromium
     stet release                      # writes the site to site/dist
 
-## Open questions
-
-The spec doesn't settle these.
-
-- **Should an empty place count?** If the last place at the gate is empty, the guest before it does arrive last, but earns 3 and doesn't meet a demand for "the last arrival". The other way is to have guests move up.
-- **Should a tie sign the treaty?** It does, even for an ambassador who was kept from everything that he counts. So a summit can be won though not everyone writes that he was the most important. The other way is to require all five first alone, which every day allows.
-- **May a court demand the best place unprompted?** It may, at any ceremony that it counts, and then remarks on the letter's silence or on the new ceremony. The other way is to demand only what a letter mentions, which would leave each day's new ceremony without demands.
-- **Should a save's demands be checked against the letters?** They aren't, so a save that's edited by hand can have a reply misquote one. Checking would make saves unreadable whenever a later version changes what dispatches tell.
-- **Should the last moves outlast a crash?** Stet's guide says that a browser that's killed can lose a minute of saves. Its `:unsent` storage wouldn't, but summits that are already saved would have to be moved there.
-
 ## How to play
 
 Pick a ceremony, and drag an ambassador to another place. You can also click, tap or press Enter on him and then on the place. The five ledgers show how each of them ranks the guests. When you're content, hold the ceremonies and read the dispatches. If they're angry, stage the day again, as often as you like.
 
 - A place earns 0 to 4 under a court's custom, and double under its chief one.
-- One guest per ceremony can be sent to see the peacocks. He earns nothing from that ceremony and counts none of it. His place stays empty, and nobody moves up.
-- A tie is enough for a signature, but only an ambassador who is first alone says that he was the most important.
-- Each morning adds a ceremony, and brings demands that last for that day: up to two on Tuesday, three on Wednesday and five on Thursday. The courts draw them from what their ambassadors wrote, or left out, so they differ from game to game.
-- If you're stuck, the old chamberlain shows one ceremony of a plan that wins.
+- One guest per ceremony can be sent to see the peacocks. He earns nothing from that ceremony and counts none of it. His place stays empty, and nobody moves up. So if the last place at the gate is empty, the guest before it still earns 3, and doesn't meet a demand for "the last arrival".
+- A tie is enough for a signature, even from an ambassador who was kept from everything that he counts. But only one who is first alone says that he was the most important.
+- Each morning adds a ceremony, and brings demands that last for that day: up to two on Tuesday, three on Wednesday and five on Thursday. The courts draw them from what their ambassadors wrote, or left out, so they differ from game to game. A court may also demand the best place unprompted, at any ceremony that it counts.
 
-The summit is saved in the browser as you go, and every tab plays the same one. If a tab has fallen behind another, its next move or turn of the page only brings it up to date. If the save can't be read, the opening screen says so, and a new summit begins.
+### Cards and the chamberlain
+
+For each of the day's ceremonies, every guest has a card with his place or the peacocks on it. Two afternoons are as far apart as the number of cards in which they differ.
+
+If you're stuck, ask the old chamberlain. Of the afternoons that meet the demands, put all five first alone and keep within any allowance, he heads for one that's nearest to the stage as it stands. He says how many cards away that is, and names one move that brings it at least a card nearer. "Arrange it so" makes the move and shows its ceremony, and Undo takes it back. If the stage is already there, he says so and offers nothing.
+
+### The frugal summit
+
+The opening screen offers this harder game, and the choice lasts until Start over. The courts know nothing of it, and rank, write, demand and sign as ever.
+
+- **The morning's cards** are yesterday's afternoon, plus the clerks' draft of the new ceremony. Monday's are drawn afresh for each summit, with nobody away and an allowance of at least four.
+- **A card counts as rewritten** while it differs from the morning's, however many moves that took. One button puts all the morning's cards back, and Undo reverses that.
+- **The allowance** is exactly the fewest rewritten cards with which the day's demands can be met and all five be first alone. You can go over it while you think, but can't then hold the ceremonies. Restaging changes neither it nor the morning's cards, and nothing carries over.
+- **The Duchess's account** closes the ending, and its printout. For each day it gives the cards rewritten, the allowance, whether all five came first, and whether the chamberlain was asked. Merely opening his advice counts, even if he has nothing to offer, and neither Undo, restaging nor reloading erases it. Four days with all five first and no advice earn a closing line of their own.
+
+### Saving, and its limits
+
+The summit is saved in the browser as you go, and every tab plays the same one. If a tab has fallen behind another, its next move, question to the chamberlain or turn of the page only brings it up to date. If the save can't be read, the opening screen says so, and a new summit begins. A summit that was saved before there were frugal ones opens as an ordinary one.
+
+- A save's demands aren't checked against the letters, so one that's edited by hand can have a reply misquote a letter. Checking would make saves unreadable whenever a later version changed what dispatches tell.
+- A browser that's killed can lose the last minute of play, by Stet's guide.
 
 ## The rules that it keeps
 
