@@ -1,0 +1,42 @@
+// For each of the day's ceremonies, every guest has a card with his place or the peacocks on it.
+import ./plan { Move, Plan }
+import ./protocol { Ceremony, Court }
+
+pub fn is_rewritten(before: Plan, after: Plan, ceremony: Ceremony, guest: Court) -> Bool {
+  before.place_of(ceremony, guest) != after.place_of(ceremony, guest)
+}
+
+pub fn cards_apart_at(before: Plan, after: Plan, ceremony: Ceremony) -> Int {
+  Court.all.count(guest => is_rewritten(before, after, ceremony, guest))
+}
+
+pub fn cards_apart(before: Plan, after: Plan) -> Int {
+  Ceremony.all.sum(ceremony => cards_apart_at(before, after, ceremony))
+}
+
+pub data Step { ceremony: Ceremony, move: Move }
+
+pub fn Step.taken_from(self, stage: Plan) -> Plan {
+  var after = stage
+  after.apply(@ceremony, @move)
+  after
+}
+
+// Gives the first guest whose card is wrong the one that he has in `goal`. Whoever that displaces
+// had a wrong card too, so no right one is ever spoiled.
+pub fn step_toward(stage: Plan, goal: Plan) -> Step? {
+  require stage.day == goal.day
+  claim (result is none) == (cards_apart(stage, goal) == 0)
+  claim if result is some(step) {
+    stage.day.holds(step.ceremony)
+      and cards_apart(step.taken_from(stage), goal) < cards_apart(stage, goal)
+  }
+
+  ceremony = try Ceremony.all.first_where(at => cards_apart_at(stage, goal, at) > 0)
+  guest = try Court.all.first_where(court => is_rewritten(stage, goal, ceremony, court))
+  if goal.place_of(ceremony, guest) is some(place) {
+    Step { ceremony, move: :to_place(guest, place) }
+  } else {
+    Step { ceremony, move: :to_garden(guest) }
+  }
+}
