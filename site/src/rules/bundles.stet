@@ -1,0 +1,91 @@
+// Picks a lineup for each of the six ceremonies, so that their scores add up to a goal in every
+// column. There are 720^6 ways to pick, so lineups that score alike are bundled, and whole bundles
+// are ruled out at once when even their best scores fall short.
+import ./plan { Lineup }
+
+pub const columns = 22
+
+pub type Score = Int where -1000 <= it <= 1000
+pub type Scores = [Score; columns]
+
+pub data Candidate { lineup: Lineup, scores: Scores }
+
+// `ceiling` is the best score in each column. A bundle has no halves once its candidates all score
+// the same, and `sample` then stands for them. `gain` is how far halving it lowers the ceiling.
+pub type Bundle { sample: Lineup, ceiling: Scores, halves: Halves?, gain: Size }
+type Halves { upper: Frozen<Bundle>, lower: Frozen<Bundle> }
+
+pub type Bundles = [Frozen<Bundle>; 6]
+
+// Halves the candidates by the column in which they differ most, and then halves the halves.
+pub fn bundle(candidates: [Candidate]) -> Frozen<Bundle> {
+  require not candidates.is_empty()
+
+  sample = candidates[0].lineup
+  (floor, ceiling) = extremes(candidates)
+  var widest = 0
+  for column in 0..columns {
+    if ceiling[column] - floor[column] > ceiling[widest] - floor[widest] { widest = column }
+  }
+
+  if ceiling[widest] == floor[widest] {
+    return Frozen.of(Bundle { sample, ceiling, halves: none, gain: 0 })
+  }
+
+  middle = (ceiling[widest] + floor[widest]).floor_div(2)
+  upper = bundle(candidates.filter(candidate => candidate.scores[widest] > middle))
+  lower = bundle(candidates.filter(candidate => candidate.scores[widest] <= middle))
+  gain = 2 * total(ceiling) - total(upper.ceiling) - total(lower.ceiling)
+  Frozen.of(Bundle { sample, ceiling, halves: Halves { upper, lower }, gain })
+}
+
+fn extremes(candidates: [Candidate]) -> (Scores, Scores) {
+  require not candidates.is_empty()
+
+  var floor = candidates[0].scores, ceiling = candidates[0].scores
+  for candidate in candidates {
+    for column in 0..columns {
+      floor[column] = min(floor[column], candidate.scores[column])
+      ceiling[column] = max(ceiling[column], candidate.scores[column])
+    }
+  }
+
+  (floor, ceiling)
+}
+
+fn total(scores: Scores) -> Int { scores.sum(score => Int(score)) }
+
+// Returns none if no pick of one candidate from each bundle reaches the goal.
+pub fn pick(bundles: Bundles, goal: Scores) -> [Lineup; 6]? {
+  if not may_reach(bundles, goal) { return none }
+  var at = 0
+  for other in 1..6 {
+    if bundles[other].gain > bundles[at].gain { at = other }
+  }
+
+  halves = bundles[at].halves else {
+    [a, b, c, d, e, f] = bundles
+    return [a.sample, b.sample, c.sample, d.sample, e.sample, f.sample]
+  }
+
+  var narrowed = bundles
+  narrowed[at] = halves.upper
+  if pick(narrowed, goal) is some(lineups) { return lineups }
+  narrowed[at] = halves.lower
+  pick(narrowed, goal)
+}
+
+fn may_reach(bundles: Bundles, goal: Scores) -> Bool {
+  [a, b, c, d, e, f] = bundles
+  for column in 0..columns {
+    best = Int(a.ceiling[column])
+      + b.ceiling[column]
+      + c.ceiling[column]
+      + d.ceiling[column]
+      + e.ceiling[column]
+      + f.ceiling[column]
+    if best < goal[column] { return false }
+  }
+
+  true
+}
