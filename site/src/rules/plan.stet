@@ -23,6 +23,19 @@ pub fn Lineup.in_order(order: [Court; 5], away: Court? = none) -> Lineup {
   lineup
 }
 
+// All 720 of them: 120 orders, each with nobody away or with one of the five.
+pub fn all_lineups() -> List<Lineup> {
+  var lineups = List<Lineup>()
+  for code in 0..3125 {
+    places: [Place; 5] = [code / 625, code / 125 % 5, code / 25 % 5, code / 5 % 5, code % 5]
+    if not (places.has(0) and places.has(1) and places.has(2) and places.has(3) and places.has(4)) { continue }
+    lineups.push(Lineup { places, away: none })
+    for guest in Court.all { lineups.push(Lineup { places, away: guest }) }
+  }
+
+  lineups
+}
+
 pub fn Lineup.place_kept_for(self, guest: Court) -> Place { @places[Int(guest)] }
 
 // Returns none for the guest who is away.

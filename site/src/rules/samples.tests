@@ -1,9 +1,11 @@
 // Afternoons that several tests use.
 import random { Rng }
 import ./agenda { Agenda }
+import ./demands { Demand }
 import ./plan { Lineup, Plan }
 import ./protocol { Ceremony, Court, Day }
 import ./ranking { slights_nobody }
+import ./search { propose }
 import ./summit { Summit }
 
 pub fn monday_of(gate: Lineup, bows: Lineup, fire: Lineup) -> Plan {
@@ -18,6 +20,38 @@ pub fn happy_monday() -> Plan {
     Lineup.in_order([:aubrenne, :karsk, :lull, :hrimm, :oum]),
     Lineup.in_order([:hrimm, :lull, :karsk, :aubrenne, :oum]),
   )
+}
+
+// The morning of the frugal Thursday in the ticket's seventh case, whose allowance is 9.
+pub fn costly_thursday() -> (Plan, List<Demand>) {
+  lineups = [
+    Lineup.in_order([:karsk, :hrimm, :aubrenne, :lull, :oum]),
+    Lineup.in_order([:aubrenne, :hrimm, :lull, :oum, :karsk], away: :karsk),
+    Lineup.in_order([:hrimm, :lull, :karsk, :aubrenne, :oum]),
+    Lineup.in_order([:lull, :oum, :karsk, :hrimm, :aubrenne], away: :aubrenne),
+    Lineup.in_order([:lull, :karsk, :oum, :aubrenne, :hrimm], away: :hrimm),
+    Lineup.in_order([:aubrenne, :hrimm, :oum, :karsk, :lull]),
+  ]
+
+  demands: List<Demand> = [
+    Demand { court: :hrimm, ceremony: :toasts, wish: :attend },
+    Demand { court: :aubrenne, ceremony: :gifts, wish: :attend },
+    Demand { court: :lull, ceremony: :fire, wish: :best_place },
+    Demand { court: :oum, ceremony: :bows, wish: :outdo(:karsk) },
+    Demand { court: :karsk, ceremony: :gate, wish: :banish(:oum) },
+  ]
+
+  (Plan { day: :thursday, lineups }, demands)
+}
+
+// An agenda with just these demands.
+pub fn agenda_of(day: Day, demands: [Demand]) -> Agenda {
+  var agenda = Agenda(day), rng = random.new(1)
+  for demand in demands {
+    while not agenda.admit(demand, propose(agenda.solution, demands, edit rng)) {}
+  }
+
+  agenda
 }
 
 // Any afternoon at all, which nearly always slights someone.
@@ -54,7 +88,7 @@ fn wander_within(agenda: Agenda, seed: Int) -> Plan {
   plan
 }
 
-fn meddle(edit plan: Plan, edit rng: Rng) {
+pub fn meddle(edit plan: Plan, edit rng: Rng) {
   ceremony = Ceremony.all[rng.below(6)]
   guest = Court.all[rng.below(5)]
   plan.apply(
