@@ -1,6 +1,7 @@
 // The summit that's being played, which is kept in the browser.
 import storage
 import extra/undo { History }
+import ./rules/chamberlain { Counsel }
 import ./rules/plan { Lineup, Move }
 import ./rules/protocol { Ceremony }
 import ./rules/summit { Summit }
@@ -10,7 +11,10 @@ data Snapshot { ceremony: Ceremony, lineups: [Lineup; 6] }
 
 var history = History<Snapshot>.new()
 var chosen_ceremony = Ceremony.gate
-live saved = storage.slot("summit", Summit(), on.outside_change: @history.clear())
+live saved = storage.slot("summit", Summit(), on.outside_change: catch_up())
+
+// What the chamberlain is saying, for as long as he's being heard.
+pub var advice: Counsel? = none
 
 pub live summit = @saved.value
 pub live plan = @summit.plan
@@ -23,18 +27,25 @@ pub live on_stage = if @plan.day.holds(@chosen_ceremony) { @chosen_ceremony } el
 pub fn show(ceremony: Ceremony) { @chosen_ceremony = ceremony }
 
 pub fn move(change: Move) {
-  var lineup = copy @plan.lineup(@on_stage)
-  lineup.apply(change)
-  restage(lineup)
+  var lineups = copy @plan.lineups
+  lineups[Int(@on_stage)].apply(change)
+  restage(lineups)
 }
 
-// Replaces the lineup of the ceremony that's on the stage.
-pub fn restage(lineup: Lineup) {
-  if lineup == @plan.lineup(@on_stage) { return }
+fn restage(lineups: [Lineup; 6]) {
+  if lineups == @plan.lineups { return }
   @history.record(snapshot())
-  var lineups = copy @plan.lineups
-  lineups[Int(@on_stage)] = lineup
   play(it => it.arrange(lineups))
+}
+
+pub fn ask_chamberlain() { @advice = @summit.advice() }
+
+pub fn dismiss_chamberlain() { @advice = none }
+
+pub fn take_advice() {
+  step = @advice.take()?.step else return
+  show(step.ceremony)
+  move(step.move)
 }
 
 pub fn take_back() {
@@ -70,6 +81,12 @@ pub fn start_over() {
 fn play(step: pure fn(edit Summit)) {
   shown = copy @summit
   @saved.change(it => if it == shown { step(edit it) })
+}
+
+// Another tab has changed the summit, so neither Undo nor the advice fits it any more.
+fn catch_up() {
+  @history.clear()
+  @advice = none
 }
 
 fn snapshot() -> Snapshot { Snapshot { ceremony: @on_stage, lineups: @plan.lineups } }

@@ -35,6 +35,10 @@ pub fn true_verdicts(plan: Plan) -> List<Text> {
   })
 }
 
+pub fn spot_names(tab: BrowserTab) -> Text {
+  List.filled_by(6, i => tab.name_of(css("#spot-{i}"))).join(", ")
+}
+
 pub fn swap(tab: BrowserTab, ceremony: Str, from: Str, to: Str) {
   tab.click(ceremony)
   tab.click(from)
@@ -56,12 +60,15 @@ pub fn reach_tuesday() -> BrowserTab {
   tab
 }
 
+// Takes the chamberlain's moves until he has none.
 pub fn follow_advice(tab: BrowserTab) {
-  for ceremony in tab.texts(css("[role=tab]")) {
-    tab.click(ceremony)
-    tab.click("Ask the old chamberlain")
+  tab.click("Ask the old chamberlain")
+  while tab.is_visible("Arrange it so") {
     tab.click("Arrange it so")
+    tab.click("Ask the old chamberlain")
   }
+
+  tab.click("Thank him")
 }
 
 // Opens a summit partway through. Its earlier days all followed precedent.

@@ -51,6 +51,11 @@ pub table ceremony_name(ceremony: Ceremony) -> Str {
 
 pub fn place_name(ceremony: Ceremony, place: Place) -> Text { place_names(ceremony)[place] }
 
+// What a guest's card says: his place, or where he is if he has none.
+pub fn card_name(ceremony: Ceremony, place: Place?) -> Text {
+  if place is some(at) { place_name(ceremony, at) } else { "Peacocks" }
+}
+
 table place_names(ceremony: Ceremony) -> [Str; 5] {
   :gate     => ["First", "Early", "On time", "Late", "Last"]
   :bows     => ["To the floor", "To the knee", "To the waist", "A nod", "An eyebrow"]

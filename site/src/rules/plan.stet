@@ -28,7 +28,10 @@ pub fn all_lineups() -> List<Lineup> {
   var lineups = List<Lineup>()
   for code in 0..3125 {
     places: [Place; 5] = [code / 625, code / 125 % 5, code / 25 % 5, code / 5 % 5, code % 5]
-    if not (places.has(0) and places.has(1) and places.has(2) and places.has(3) and places.has(4)) { continue }
+    if not (places.has(0) and places.has(1) and places.has(2) and places.has(3) and places.has(4)) {
+      continue
+    }
+
     lineups.push(Lineup { places, away: none })
     for guest in Court.all { lineups.push(Lineup { places, away: guest }) }
   }

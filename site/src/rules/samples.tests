@@ -44,6 +44,29 @@ pub fn costly_thursday() -> (Plan, List<Demand>) {
   (Plan { day: :thursday, lineups }, demands)
 }
 
+// The stage that cost the chamberlain the most work, in a hunt through many thousands. Its distance
+// from a win was worked out by another program.
+pub fn hardest_thursday() -> (Plan, Agenda) {
+  lineups = [
+    Lineup.in_order([:aubrenne, :oum, :lull, :karsk, :hrimm]),
+    Lineup.in_order([:hrimm, :oum, :aubrenne, :karsk, :lull], away: :oum),
+    Lineup.in_order([:karsk, :aubrenne, :oum, :lull, :hrimm], away: :oum),
+    Lineup.in_order([:hrimm, :oum, :karsk, :aubrenne, :lull], away: :hrimm),
+    Lineup.in_order([:oum, :hrimm, :karsk, :aubrenne, :lull]),
+    Lineup.in_order([:lull, :karsk, :hrimm, :oum, :aubrenne], away: :karsk),
+  ]
+
+  demands: List<Demand> = [
+    Demand { court: :aubrenne, ceremony: :gifts, wish: :attend },
+    Demand { court: :lull, ceremony: :fire, wish: :outdo(:hrimm) },
+    Demand { court: :hrimm, ceremony: :gifts, wish: :beside(:aubrenne) },
+    Demand { court: :karsk, ceremony: :portrait, wish: :attend },
+    Demand { court: :oum, ceremony: :portrait, wish: :attend },
+  ]
+
+  (Plan { day: :thursday, lineups }, agenda_of(:thursday, demands))
+}
+
 // An agenda with just these demands.
 pub fn agenda_of(day: Day, demands: [Demand]) -> Agenda {
   var agenda = Agenda(day), rng = random.new(1)

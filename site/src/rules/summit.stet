@@ -1,6 +1,7 @@
 // The whole visit, from Monday's first plan to Thursday's treaty.
 import json { Json }
 import ./agenda { Agenda }
+import ./chamberlain { Counsel, counsel }
 import ./dispatch { Dispatch }
 import ./plan { Lineup, Plan }
 import ./protocol { Court }
@@ -80,6 +81,8 @@ pub fn Summit.arrange(edit self, lineups: [Lineup; 6]) {
 
   if @phase == :afternoon { @plan.lineups = lineups }
 }
+
+pub fn Summit.advice(self) -> Counsel { counsel(@plan, @agenda.demands, none, @agenda.solution) }
 
 pub fn Summit.hold_ceremonies(edit self) {
   claim @plan == old @plan

@@ -1,36 +1,47 @@
-// A hint, which is one ceremony from the plan that the day's agenda holds as its solution.
+// A hint: one move toward the win that's nearest to the stage as it stands.
 import widgets/dialog
 import ../art/figures { Figure }
-import ../prose/names { ceremony_name, court_name, place_name }
-import ../rules/plan { Lineup }
-import ../rules/protocol { Ceremony, Court }
+import ../prose/names { capitalized, card_name, ceremony_name, court_name }
+import ../rules/cards { Step }
+import ../rules/chamberlain { Counsel }
+import ../rules/protocol { Court, Place }
 
-pub view Advice(ceremony: Ceremony, lineup: Lineup, on.accept, on.close) {
+pub view Advice(counsel: Counsel, on.accept, on.close) {
   <dialog.Dialog aria-label="The old chamberlain’s advice" on.close={on.close()}>
-    <h2>"The old chamberlain on {ceremony_name(ceremony)}"</h2>
-    <p>
-      "“There are other ways. But follow me in every one of today’s ceremonies, and they will all come first.”"
-    </p>
-    <ol>
-      for guest in Court.all.sorted_by(
-        guest => (guest == lineup.away, lineup.place_kept_for(guest))
-      ) {
-        <li>
-          <Figure court={guest}/>
-          <strong>{court_name(guest)}</strong>
-          <span>
-            if lineup.place_of(guest) is some(place) {
-              {place_name(ceremony, place)}
-            } else {
-              "Peacocks"
-            }
-          </span>
-        </li>
-      }
-    </ol>
+    <h2>"The old chamberlain looks at the stage"</h2>
+    if counsel.step is some(step) {
+      <p class="remark">
+        "“The stage is {counsel.cards_away.with_noun("card", "cards")} away from an afternoon that wins outright. "
+        "I should make this move next.”"
+      </p>
+      <Suggestion step={step}/>
+    } else {
+      <p class="remark">"“The stage is already there, and I have nothing to offer.”"</p>
+    }
     <footer>
       <button class="ghost" on.click={on.close()}>"Thank him"</button>
-      <button class="primary" on.click={on.accept()}>"Arrange it so"</button>
+      if counsel.step is not none {
+        <button class="primary" on.click={on.accept()}>"Arrange it so"</button>
+      }
     </footer>
   </dialog.Dialog>
+}
+
+view Suggestion(step: Step) {
+  (guest, place): (Court, Place?) = match step.move {
+    :to_place(guest, place) => (guest, place)
+    :to_garden(guest) => (guest, none)
+  }
+
+  <div class="suggestion paper">
+    <Figure court={guest}/>
+    <dl>
+      <dt>"Guest"</dt>
+      <dd>{court_name(guest)}</dd>
+      <dt>"Ceremony"</dt>
+      <dd>{capitalized(ceremony_name(step.ceremony))}</dd>
+      <dt>"New place"</dt>
+      <dd>{card_name(step.ceremony, place)}</dd>
+    </dl>
+  </div>
 }

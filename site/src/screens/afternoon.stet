@@ -47,30 +47,17 @@ pub view Afternoon() {
 }
 
 view Controls() {
-  var is_asking = false
-  live advised = game.summit.agenda.solution.lineup(game.on_stage)
-
-  fn accept_advice() {
-    game.restage(@advised)
-    @is_asking = false
-  }
-
   <div class="controls">
     <button class="ghost" disabled={not game.can_undo} on.click={game.take_back()}>
       <Icon name={icons.undo_2}/>"Undo"
     </button>
-    <button class="ghost" on.click={@is_asking = true}>
+    <button class="ghost" on.click={game.ask_chamberlain()}>
       <Icon name={icons.bell}/>"Ask the old chamberlain"
     </button>
     <button class="primary" on.click={game.hold_ceremonies()}>"Hold the ceremonies"</button>
   </div>
-  if @is_asking {
-    <Advice
-      ceremony={game.on_stage}
-      lineup={@advised}
-      on.accept={accept_advice()}
-      on.close={@is_asking = false}
-    />
+  if game.advice is some(counsel) {
+    <Advice counsel={counsel} on.accept={game.take_advice()} on.close={game.dismiss_chamberlain()}/>
   }
 }
 

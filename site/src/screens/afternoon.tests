@@ -1,9 +1,8 @@
 import test_tabs { css, open_tab }
 import ../prose/answers { terms }
-import ../prose/names { court_name, place_name }
 import ../rules/ranking { puts_everyone_first, slights_nobody }
 import ../rules/samples { Staging, summit_staged }
-import ../steps { begin, follow_advice, open_summit, reach_tuesday, swap }
+import ../steps { begin, open_summit, reach_tuesday, swap }
 
 with test_tabs
 
@@ -34,18 +33,6 @@ test "two tabs play one summit, and neither can undo the other's move" {
   expect first.count(css(".held")) == 0
 }
 
-test "the chamberlain's advice changes nothing until it's accepted" {
-  tab = begin()
-  tab.click("Ask the old chamberlain")
-  expect tab.texts(css("dialog strong")) == ["Karsk", "Hrimm", "Aubrenne", "Oum", "Lull"]
-  expect tab.texts(css("dialog li span")) == ["First", "Early", "On time", "Late", "Last"]
-  tab.click("Thank him")
-  expect tab.is_visible("Early: Lull")
-  follow_advice(tab)
-  expect tab.texts(css(".verdict")) == List.filled(5, "Counts himself first")
-  expect tab.count(css(".unmet")) == 0
-}
-
 test "on any afternoon, the checklist ticks just the conditions that are met" {
   set_time_limit(2m)
   summit = summit_staged(each(0..4), Staging.all[each(0..4)])
@@ -57,35 +44,6 @@ test "on any afternoon, the checklist ticks just the conditions that are met" {
   tab = open_summit(summit)
   expect tab.texts(css(".met .words")) == met
   expect tab.count(css("#checklist li")) == summit.agenda.demands.size + 2
-}
-
-test "the chamberlain shows each ceremony of the winning plan, peacocks and all" {
-  set_time_limit(2m)
-  summit = summit_staged(3, :careless)
-  (tab, solution) = (open_summit(summit), summit.agenda.solution)
-  expect solution.lineups.any(lineup => lineup.away is not none)
-  for ceremony in solution.day.ceremonies() {
-    tab.click(capitalized(ceremony.name))
-    tab.click("Ask the old chamberlain")
-    (names, places) = (tab.texts(css("dialog strong")), tab.texts(css("dialog li span")))
-    for guest in Court.all {
-      row = names.find(court_name(guest)) else panic("a guest is missing")
-      place = solution.place_of(ceremony, guest)
-      expect places[row] == (place.map(at => place_name(ceremony, at)) else "Peacocks")
-    }
-
-    tab.click("Thank him")
-  }
-}
-
-test "the advice can be undone, on a later day too" {
-  tab = open_summit(summit_staged(2, :careless))
-  before = tab.texts(css(".tally"))
-  tab.click("Ask the old chamberlain")
-  tab.click("Arrange it so")
-  expect tab.texts(css(".tally")) != before
-  tab.click("Undo")
-  expect tab.texts(css(".tally")) == before
 }
 
 test "when another tab starts over, this one leaves a ceremony that Monday doesn't have" {

@@ -5,7 +5,7 @@ import page
 import extra/sortable/dragging { Point }
 import ../art/figures { Figure }
 import ../art/scenery { Scenery, garden_x, place_x, stage_width }
-import ../prose/names { court_name, place_name }
+import ../prose/names { card_name, court_name }
 import ../rules/customs { custom_of }
 import ../rules/plan { Move, Plan }
 import ../rules/protocol { Ceremony, Court, Place }
@@ -22,7 +22,7 @@ fn Spot.left(self) -> F64 {
 }
 
 fn Spot.label(self, ceremony: Ceremony) -> Text {
-  if self is :place(place) { place_name(ceremony, place) } else { "Peacocks" }
+  card_name(ceremony, if self is :place(place) { place } else { none })
 }
 
 fn spot_of(plan: Plan, ceremony: Ceremony, guest: Court) -> Spot {

@@ -1,11 +1,7 @@
-import test_tabs { BrowserTab, css }
-import ../steps { begin, ledger }
+import test_tabs { css }
+import ../steps { begin, ledger, spot_names }
 
 with test_tabs
-
-fn spot_names(tab: BrowserTab) -> Text {
-  List.filled_by(6, i => tab.name_of(css("#spot-{i}"))).join(", ")
-}
 
 const draft_gate =
   "First: Karsk, Early: Lull, On time: Aubrenne, Late: Oum, Last: Hrimm, Peacocks: nobody"

@@ -1,0 +1,90 @@
+import test_tabs { css, open_tab }
+import ../rules/protocol { Ceremony }
+import ../rules/samples { hardest_thursday, summit_staged }
+import ../steps {
+  begin, follow_advice, open_saved, open_summit, please_everyone_on_monday, spot_names, swap,
+}
+
+with test_tabs
+
+test "the chamberlain's advice changes nothing until it's accepted" {
+  tab = begin()
+  before = tab.stored(:local, "summit")
+  tab.click("Ask the old chamberlain")
+  expect tab.has_text(css(".remark"), "is 7 cards away")
+  tab.click("Thank him")
+  expect tab.stored(:local, "summit") == before and tab.is_disabled("Undo")
+  follow_advice(tab)
+  expect tab.texts(css(".verdict")) == List.filled(5, "Counts himself first")
+  expect tab.count(css(".unmet")) == 0
+}
+
+test "he has nothing to offer once the stage wins, whichever way it does" {
+  tab = begin()
+  please_everyone_on_monday(tab)
+  tab.click("Ask the old chamberlain")
+  expect tab.texts(css(".remark")) == ["“The stage is already there, and I have nothing to offer.”"]
+  expect tab.texts(css("dialog button")) == ["Thank him"]
+}
+
+test "he keeps the player's work, and finishes it" {
+  tab = begin()
+  swap(tab, "Gate", "Early: Lull", "Last: Hrimm")
+  gate = spot_names(tab)
+  swap(tab, "Bows", "To the waist: Aubrenne", "To the floor: Karsk")
+  swap(tab, "Bows", "A nod: Oum", "An eyebrow: Lull")
+  bows = spot_names(tab)
+  tab.click("Ask the old chamberlain")
+  expect tab.has_text(css(".remark"), "is 2 cards away")
+  tab.click("Thank him")
+
+  follow_advice(tab)
+  expect tab.is_visible("By the fire: Hrimm")
+  expect tab.is_visible("In the draft: Oum") or tab.is_visible("Peacocks: Oum")
+  tab.click("Gate")
+  expect spot_names(tab) == gate
+  tab.click("Bows")
+  expect spot_names(tab) == bows
+}
+
+test "each move that he names is the one that's made and shown, and Undo takes it back" {
+  set_time_limit(2m)
+  tab = open_summit(summit_staged(each(2, 3), :careless))
+  var places = List<Text>()
+  tab.click("Ask the old chamberlain")
+  while tab.is_visible("Arrange it so") {
+    [guest, named, place] = tab.texts(css("dialog dd")) else panic("a move has three parts")
+    places.push(place)
+    before = tab.texts(css(".tally"))
+    tab.click("Arrange it so")
+    ceremony = Ceremony.all.first_where(at => capitalized(ceremony_name(at)) == named)
+      else panic("no such ceremony")
+    expect tab.texts(css("[role=tab][aria-selected=true]")) == [capitalized(ceremony.name)]
+    expect tab.is_visible("{place}: {guest}")
+
+    tab.click("Undo")
+    expect tab.texts(css(".tally")) == before and not tab.is_visible("{place}: {guest}")
+    tab.click("Ask the old chamberlain")
+    tab.click("Arrange it so")
+    tab.click("Ask the old chamberlain")
+  }
+
+  expect places.has("Peacocks") and places.any(place => place != "Peacocks")
+  expect tab.count(css(".unmet, .optional")) == 0
+}
+
+test "he falls silent when another tab changes the stage that he was looking at" {
+  first = begin()
+  first.click("Ask the old chamberlain")
+  expect first.is_visible("Arrange it so")
+  swap(open_tab("/"), "Gate", "Early: Lull", "Last: Hrimm")
+  expect not first.is_visible("Arrange it so")
+}
+
+test "he answers on the hardest stage that's known" {
+  set_time_limit(2m)
+  (stage, agenda) = hardest_thursday()
+  tab = open_saved("afternoon", stage, agenda)
+  tab.click("Ask the old chamberlain")
+  expect tab.has_text(css(".remark"), "is 16 cards away")
+}
