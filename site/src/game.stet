@@ -38,7 +38,7 @@ fn restage(lineups: [Lineup; 6]) {
   play(it => it.arrange(lineups))
 }
 
-pub fn ask_chamberlain() { @advice = @summit.advice() }
+pub fn ask_chamberlain() { @advice = play(it => it.ask_chamberlain()) else none }
 
 pub fn dismiss_chamberlain() { @advice = none }
 
@@ -78,9 +78,9 @@ pub fn start_over() {
 
 // Another tab may have moved on without this one's hearing of it. A step that was meant for the
 // summit on the screen is then dropped, and the screen catches up.
-fn play(step: pure fn(edit Summit)) {
+fn play<R: Owned>(step: pure fn(edit Summit) -> R) -> ignorable R? {
   shown = copy @summit
-  @saved.change(it => if it == shown { step(edit it) })
+  @saved.change(it => if it == shown { some(step(edit it)) } else { none })
 }
 
 // Another tab has changed the summit, so neither Undo nor the advice fits it any more.

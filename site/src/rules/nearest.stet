@@ -47,7 +47,7 @@ const first_margin = 2
 // A card outweighs any margin, so that lineups are bundled by their cost before anything else.
 const card_score = -30
 
-// The lineups for one ceremony that meet its demands.
+// The lineups for one ceremony that meet its demands. One that isn't held yet is left as it is.
 fn candidates(
   stage: Plan,
   ceremony: Ceremony,
@@ -55,7 +55,13 @@ fn candidates(
   limit: Limit?,
 ) -> List<Candidate> {
   var found = List<Candidate>(), tried = stage
-  for lineup in all_lineups() {
+  lineups: List<Lineup> = if stage.day.holds(ceremony) {
+    all_lineups()
+  } else {
+    [stage.lineup(ceremony)]
+  }
+
+  for lineup in lineups {
     tried.lineups[Int(ceremony)] = lineup
     if demands.all(demand => demand.ceremony != ceremony or demand.is_met(tried)) {
       found.push(Candidate { lineup, scores: scores(stage, tried, ceremony, limit) })

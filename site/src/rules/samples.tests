@@ -100,6 +100,26 @@ pub fn summit_after(days: Int, seed: Int) -> Summit {
   summit
 }
 
+// A frugal Monday afternoon whose cards happen to be the ordinary Monday's.
+pub fn frugal_monday() -> Summit {
+  var summit = Summit()
+  summit.begin_frugally(Plan.draft(:monday).lineups)
+  summit
+}
+
+// Wins this many more days of a frugal summit, with no advice.
+pub fn won_alone(start: Summit, days: Int, seed: Int) -> Summit {
+  var summit = start
+  for _ in 0..days {
+    summit.prepare()
+    summit.arrange(copy summit.budget()?.cheapest_win.lineups else panic("it isn't frugal"))
+    summit.hold_ceremonies()
+    summit.send_dispatches(seed)
+  }
+
+  summit
+}
+
 fn wander_within(agenda: Agenda, seed: Int) -> Plan {
   var plan = agenda.solution, rng = random.new(seed)
   for _ in 0..100 {

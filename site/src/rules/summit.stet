@@ -1,8 +1,10 @@
 // The whole visit, from Monday's first plan to Thursday's treaty.
 import json { Json }
 import ./agenda { Agenda }
+import ./budget { Budget }
 import ./chamberlain { Counsel, counsel }
 import ./dispatch { Dispatch }
+import ./nearest { is_win }
 import ./plan { Lineup, Plan }
 import ./protocol { Court }
 import ./ranking { slights_nobody, tally }
@@ -17,6 +19,8 @@ pub type Summit {
   pub readonly plan: Plan,
   pub readonly agenda: Agenda,
   pub readonly earlier_days: List<Plan>,
+  // A frugal summit has one for each day so far, and an ordinary one has none.
+  pub readonly budgets: List<Budget> = [],
 }
   // The treaty is signed only if nobody counts himself below another.
   claim if @phase == :signed {
@@ -28,6 +32,15 @@ pub type Summit {
   // Each demand was announced. A reply has room for one, and no replies come on Monday.
   // allow(slow-guard): A sixth demand repeats a court, and so ends the loops.
   claim is_one_per_court(@agenda.demands) and (@plan.day != :monday or @agenda.demands.is_empty())
+  claim @budgets.is_empty() or @budgets.size == @earlier_days.size + 1
+  claim every i in 0..@budgets.size { Int(@budgets[i].morning.day) == i }
+  // No afternoon is held over its allowance.
+  claim every i in 1..@budgets.size { @budgets[i - 1].covers(@earlier_days[i - 1]) }
+  claim if @budgets.last() is some(today) and @phase is :night | :signed { today.covers(@plan) }
+  // Today can be won within its allowance.
+  claim if @budgets.last() is some(today) {
+    today.cheapest_win.day == @plan.day and is_win(today.cheapest_win, @agenda.demands, none)
+  }
   // Nothing reopens a signed treaty.
   claim every method {
     if old @phase == :signed { identical(self, old self) }
@@ -67,6 +80,17 @@ pub fn Summit.new() -> Summit {
   Summit { phase: :morning, plan: Plan.draft(:monday), agenda: Agenda(:monday), earlier_days: [] }
 }
 
+// Returns none in an ordinary summit.
+pub fn Summit.budget(self) -> read Budget? { @budgets.last() }
+
+// Starts a frugal summit's first afternoon, with these cards. It can only be chosen at the opening.
+pub fn Summit.begin_frugally(edit self, cards: [Lineup; 6]) {
+  if @phase != :morning or @plan.day != :monday or not @budgets.is_empty() { return }
+  @plan.lineups = cards
+  @budgets.push(Budget(@plan, @agenda))
+  @phase = :afternoon
+}
+
 // Starts the afternoon, or goes back to it before the night's dispatches have been sent.
 pub fn Summit.prepare(edit self) {
   claim @plan == old @plan and (@phase == :afternoon or old @phase == :signed)
@@ -82,13 +106,26 @@ pub fn Summit.arrange(edit self, lineups: [Lineup; 6]) {
   if @phase == :afternoon { @plan.lineups = lineups }
 }
 
-pub fn Summit.advice(self) -> Counsel { counsel(@plan, @agenda.demands, none, @agenda.solution) }
+// There's no other way to hear him, so a frugal summit's account can't miss it.
+pub fn Summit.ask_chamberlain(edit self) -> Counsel? {
+  if @phase != :afternoon { return none }
+  if @budgets.is_empty() {
+    return counsel(@plan, @agenda.demands, none, @agenda.solution)
+  }
+
+  edit today = @budgets[@budgets.size - 1]
+  today.was_chamberlain_asked = true
+  counsel(@plan, @agenda.demands, today.limit(), today.cheapest_win)
+}
+
+pub fn Summit.is_affordable(self) -> Bool { @budget()?.covers(@plan) else true }
 
 pub fn Summit.hold_ceremonies(edit self) {
   claim @plan == old @plan
-  claim @phase == if old @phase == :afternoon { Phase.night } else { old @phase }
+  claim @phase
+    == if old (@phase == :afternoon and @is_affordable()) { Phase.night } else { old @phase }
 
-  if @phase == :afternoon { @phase = :night }
+  if @phase == :afternoon and @is_affordable() { @phase = :night }
 }
 
 pub fn Summit.is_agreed(self) -> Bool { slights_nobody(@plan) and @agenda.is_met(@plan) }
@@ -118,4 +155,5 @@ pub fn Summit.send_dispatches(edit self, seed: Int) {
   @earlier_days.push(@plan)
   @plan.day = tomorrow
   @phase = :morning
+  if not @budgets.is_empty() { @budgets.push(Budget(@plan, @agenda)) }
 }

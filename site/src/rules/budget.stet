@@ -1,0 +1,48 @@
+// What the Duchess will pay for on one day of a frugal summit.
+import json { Json }
+import random
+import ./agenda { Agenda }
+import ./cards { cards_apart }
+import ./nearest { Limit, is_win, nearest_win }
+import ./plan { Lineup, Plan }
+import ./protocol { Court }
+
+// `cheapest_win` sets the allowance, and shows that it's enough.
+pub type Budget {
+  pub readonly morning: Plan,
+  pub readonly cheapest_win: Plan,
+  pub was_chamberlain_asked: Bool,
+}
+
+pub Budget is Json
+
+pub fn Budget.new(morning: Plan, agenda: Agenda) -> Budget {
+  require morning.day == agenda.day()
+
+  cheapest_win = nearest_win(morning, agenda.demands, none, agenda.solution)
+  Budget { morning, cheapest_win, was_chamberlain_asked: false }
+}
+
+pub fn Budget.allowance(self) -> Int { @spent_on(@cheapest_win) }
+
+pub fn Budget.spent_on(self, plan: Plan) -> Int { cards_apart(@morning, plan) }
+
+pub fn Budget.covers(self, plan: Plan) -> Bool { @spent_on(plan) <= @allowance() }
+
+pub fn Budget.limit(self) -> Limit { Limit { morning: @morning, cards: @allowance() } }
+
+const least_monday_allowance = 4
+
+// Shuffles Monday's ceremonies until they're hard enough. The later ones keep the clerks' draft.
+pub fn draw_monday(seed: Int) -> Plan {
+  var rng = random.new(seed), morning = Plan.draft(:monday)
+  loop {
+    for ceremony in morning.day.ceremonies() {
+      var order: [Court; 5] = [:aubrenne, :lull, :hrimm, :karsk, :oum]
+      rng.shuffle(edit order)
+      morning.lineups[Int(ceremony)] = Lineup.in_order(order)
+    }
+
+    if Budget(morning, Agenda(:monday)).allowance() >= least_monday_allowance { return morning }
+  }
+}
