@@ -1,6 +1,7 @@
 // The summit that's being played, which is kept in the browser.
 import storage
 import extra/undo { History }
+import ./rules/budget { draw_monday }
 import ./rules/chamberlain { Counsel }
 import ./rules/plan { Lineup, Move }
 import ./rules/protocol { Ceremony }
@@ -32,6 +33,10 @@ pub fn move(change: Move) {
   restage(lineups)
 }
 
+pub fn put_cards_back() {
+  if @summit.budget() is some(budget) { restage(copy budget.morning.lineups) }
+}
+
 fn restage(lineups: [Lineup; 6]) {
   if lineups == @plan.lineups { return }
   @history.record(snapshot())
@@ -53,6 +58,12 @@ pub fn take_back() {
   if not @history.undo(edit restored) { return }
   @chosen_ceremony = restored.ceremony
   play(it => it.arrange(restored.lineups))
+}
+
+pub fn begin_frugally() {
+  morning = draw_monday(Random.below(1_000_000))
+  play(it => it.begin_frugally(morning.lineups))
+  turn_page()
 }
 
 pub fn prepare() {

@@ -3,6 +3,7 @@ import json
 import test_tabs { BrowserTab, css, open_tab }
 import ./prose/names { court_name }
 import ./rules/agenda { Agenda }
+import ./rules/budget { Budget }
 import ./rules/plan { Plan }
 import ./rules/protocol { Court, Day }
 import ./rules/ranking { ranking, standing, tally }
@@ -13,6 +14,9 @@ pub fn begin() -> BrowserTab {
   tab.click("Receive the ambassadors")
   tab
 }
+
+// A frugal summit's count, as in "5 of 7 cards".
+pub fn count(tab: BrowserTab) -> Text { tab.texts(css("#purse strong")).join(" and ") }
 
 // One ambassador's ranking, as in "Karsk 8, Hrimm 6, …".
 pub fn ledger(tab: BrowserTab, judge: Court) -> Text {
@@ -39,8 +43,10 @@ pub fn spot_names(tab: BrowserTab) -> Text {
   List.filled_by(6, i => tab.name_of(css("#spot-{i}"))).join(", ")
 }
 
+pub fn show(tab: BrowserTab, ceremony: Str) { tab.click(css("[role=tab]", showing: ceremony)) }
+
 pub fn swap(tab: BrowserTab, ceremony: Str, from: Str, to: Str) {
-  tab.click(ceremony)
+  show(tab, ceremony)
   tab.click(from)
   tab.click(to)
 }
@@ -50,6 +56,14 @@ pub fn please_everyone_on_monday(tab: BrowserTab) {
   swap(tab, "Bows", "To the waist: Aubrenne", "To the floor: Karsk")
   swap(tab, "Bows", "A nod: Oum", "An eyebrow: Lull")
   swap(tab, "Fire", "In the draft: Hrimm", "By the fire: Oum")
+}
+
+// This takes 5 cards, and leaves Aubrenne, Lull and Hrimm level with another guest.
+pub fn appease_everyone_on_monday(tab: BrowserTab) {
+  swap(tab, "Gate", "Early: Lull", "Peacocks: nobody")
+  swap(tab, "Bows", "To the waist: Aubrenne", "Peacocks: nobody")
+  swap(tab, "Fire", "In the draft: Hrimm", "By the fire: Oum")
+  swap(tab, "Fire", "Warm: Lull", "Peacocks: nobody")
 }
 
 pub fn reach_tuesday() -> BrowserTab {
@@ -80,6 +94,21 @@ pub fn open_saved(phase: Str, plan: Plan, agenda: Agenda) -> BrowserTab {
     plan,
     agenda,
     earlier_days,
+  )
+  tab = open_tab("/")
+  tab.store(:local, "summit", saved)
+  tab
+}
+
+// Opens a frugal afternoon with these cards. Its earlier days all followed precedent.
+pub fn open_frugal(morning: Plan, agenda: Agenda) -> BrowserTab {
+  earlier = Day.all[..Int(morning.day)].map(day => Agenda(day))
+  saved = json.fill(
+    `{"phase": "afternoon", "plan": ?, "agenda": ?, "earlier_days": ?, "budgets": ?}`,
+    morning,
+    agenda,
+    earlier.map(day => copy day.solution),
+    earlier.map(day => Budget(day.solution, day)) + [Budget(morning, agenda)],
   )
   tab = open_tab("/")
   tab.store(:local, "summit", saved)

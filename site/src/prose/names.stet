@@ -56,6 +56,8 @@ pub fn card_name(ceremony: Ceremony, place: Place?) -> Text {
   if place is some(at) { place_name(ceremony, at) } else { "Peacocks" }
 }
 
+pub fn card_count(cards: Int) -> Text { cards.with_noun("card", "cards") }
+
 table place_names(ceremony: Ceremony) -> [Str; 5] {
   :gate     => ["First", "Early", "On time", "Late", "Last"]
   :bows     => ["To the floor", "To the knee", "To the waist", "A nod", "An eyebrow"]

@@ -1,7 +1,7 @@
 // A hint: one move toward the win that's nearest to the stage as it stands.
 import widgets/dialog
 import ../art/figures { Figure }
-import ../prose/names { capitalized, card_name, ceremony_name, court_name }
+import ../prose/names { capitalized, card_count, card_name, ceremony_name, court_name }
 import ../rules/cards { Step }
 import ../rules/chamberlain { Counsel }
 import ../rules/protocol { Court, Place }
@@ -11,7 +11,7 @@ pub view Advice(counsel: Counsel, on.accept, on.close) {
     <h2>"The old chamberlain looks at the stage"</h2>
     if counsel.step is some(step) {
       <p class="remark">
-        "“The stage is {counsel.cards_away.with_noun("card", "cards")} away from an afternoon that wins outright. "
+        "“The stage is {card_count(counsel.cards_away)} away from an afternoon that wins outright. "
         "I should make this move next.”"
       </p>
       <Suggestion step={step}/>

@@ -39,6 +39,8 @@ h1 { font-size: 1.65rem; line-height: 1.3 }
   outline-offset: -6px; /* At the tab's edge, a dark ring would be lost against the page. */
 }
 
+.share { min-width: 1.4em; border-radius: 2px; background: var(--paper); color: var(--ink); font-size: 0.85em; font-weight: 700; line-height: 1.25 }
+
 /* A dot marks each ceremony in which a demand is still unmet. */
 .wanting { position: relative }
 .wanting::after { position: absolute; top: 0; right: -0.5em; width: 0.45em; height: 0.45em; border-radius: 50%; background: #e5452f; content: "" }
@@ -53,4 +55,10 @@ h1 { font-size: 1.65rem; line-height: 1.3 }
 
   /* A control that gets the focus comes out from under the stage, which is 42% as high as it's wide. */
   .orders :focus-visible { scroll-margin-top: calc(42vw + 3rem) }
+  .frugal .orders :focus-visible { scroll-margin-top: calc(42vw + 5.6rem) }
+}
+
+/* Six tabs on a phone have no room for their shares beside their names. */
+@media (max-width: 600px) {
+  .frugal .theater :global([role="tab"]) { flex-direction: column; gap: 1px; line-height: 1.1 }
 }

@@ -4,14 +4,18 @@ import widgets/tabs
 import ../game
 import ../prose/lore { ceremony_brief }
 import ../prose/names { business, capitalized, day_name }
+import ../rules/cards { cards_apart_at }
 import ../rules/protocol { Court }
 import ./advice { Advice }
 import ./checklist { Checklist }
 import ./ledger { Ledger }
+import ./purse { Purse }
 import ./stage { Stage }
 
 pub view Afternoon() {
-  <div class="desk">
+  budget = game.summit.budget()
+
+  <div class="desk" class.frugal={budget is not none}>
     <div class="theater">
       <tabs.Tabs
         id="ceremonies"
@@ -25,17 +29,24 @@ pub view Afternoon() {
             demand => demand.ceremony == item and not demand.is_met(game.plan)
           )
           <span class.wanting={is_wanting}>{capitalized(item.name)}</span>
+          if budget is some(today) {
+            <span class="sr-only">", cards rewritten: "</span>
+            <span class="share">"{cards_apart_at(today.morning, game.plan, item)}"</span>
+          }
         }
       </tabs.Tabs>
       <tabs.Panel id="ceremonies">
         <Stage plan={game.plan} ceremony={game.on_stage} on.move={game.move(value)}/>
       </tabs.Panel>
+      if budget is some(today) {
+        <Purse budget={today} plan={game.plan} on.put_back={game.put_cards_back()}/>
+      }
     </div>
     <div class="orders">
       <h1 id="heading" tabindex="-1">"{day_name(game.plan.day)}: {business(game.plan.day)}"</h1>
       <p class="brief">{ceremony_brief(game.on_stage)}</p>
       if game.plan.day == :monday { <Instructions/> }
-      <Checklist plan={game.plan} demands={game.summit.agenda.demands}/>
+      <Checklist plan={game.plan} demands={game.summit.agenda.demands} budget={budget}/>
       <Controls/>
     </div>
     <div class="ledgers">
@@ -54,7 +65,13 @@ view Controls() {
     <button class="ghost" on.click={game.ask_chamberlain()}>
       <Icon name={icons.bell}/>"Ask the old chamberlain"
     </button>
-    <button class="primary" on.click={game.hold_ceremonies()}>"Hold the ceremonies"</button>
+    <button
+      class="primary"
+      disabled={not game.summit.is_affordable()}
+      on.click={game.hold_ceremonies()}
+    >
+      "Hold the ceremonies"
+    </button>
   </div>
   if game.advice is some(counsel) {
     <Advice counsel={counsel} on.accept={game.take_advice()} on.close={game.dismiss_chamberlain()}/>
@@ -75,5 +92,11 @@ view Instructions() {
       <strong>"The peacocks"</strong>
       " can occupy one guest per ceremony. His place stays empty, and he counts none of it."
     </li>
+    if game.summit.budget() is not none {
+      <li>
+        <strong>"A card is rewritten"</strong>
+        " only while its guest is away from this morning’s place, so experiments are free."
+      </li>
+    }
   </ul>
 }

@@ -1,15 +1,20 @@
 // All that has to be true before the day's dispatches can go.
 import icons { Icon }
 import ../prose/answers { terms }
+import ../prose/names { card_count }
+import ../rules/budget { Budget }
 import ../rules/demands { Demand }
 import ../rules/plan { Plan }
 import ../rules/ranking { puts_everyone_first, slights_nobody }
 
-pub view Checklist(plan: Plan, demands: [Demand]) {
+pub view Checklist(plan: Plan, demands: [Demand], budget: Budget?) {
   <ul id="checklist" aria-label="Today’s conditions" aria-live="polite">
     <Condition is_met={slights_nobody(plan)} words="Nobody may count himself below another."/>
     for demand in demands key demand.court {
       <Condition is_met={demand.is_met(plan)} words={terms(demand)}/>
+    }
+    if budget is some(today) {
+      <Condition is_met={today.covers(plan)} words={thrift(today, plan)}/>
     }
     <Condition
       is_met={puts_everyone_first(plan)}
@@ -17,6 +22,12 @@ pub view Checklist(plan: Plan, demands: [Demand]) {
       is_optional
     />
   </ul>
+}
+
+fn thrift(budget: Budget, plan: Plan) -> Text {
+  rule = "At most {card_count(budget.allowance())} may be rewritten."
+  if budget.covers(plan) { return rule }
+  "{rule} You are {card_count(budget.spent_on(plan) - budget.allowance())} over."
 }
 
 view Condition(is_met: Bool, words: Str, is_optional: Bool = false) {

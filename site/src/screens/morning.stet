@@ -2,7 +2,7 @@
 import ../game
 import ../prose/answers { acknowledgment, grounds, sovereign, terms }
 import ../prose/lore { ceremony_brief }
-import ../prose/names { ceremony_name, court_name, day_name }
+import ../prose/names { card_count, ceremony_name, court_name, day_name }
 import ../rules/plan { Plan }
 import ../rules/protocol { Court }
 import ./stationery { Choices, Headline, Letter, Mailbag }
@@ -19,6 +19,9 @@ pub view Morning(yesterday: Plan) {
       if not yesterday.day.holds(ceremony) {
         "Today it must all be done again, with {ceremony_name(ceremony)} as well. {ceremony_brief(ceremony)}"
       }
+    }
+    if game.summit.budget() is some(budget) {
+      <strong id="allowance">" The Duchess will pay for {card_count(budget.allowance())}."</strong>
     }
   </Headline>
   <Mailbag>

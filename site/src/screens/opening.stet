@@ -24,11 +24,22 @@ pub view Opening() {
     for court in Court.all { <Introduction court={court}/> }
   </ul>
   <footer>
-    <p class="lede">
-      "You are master of ceremonies to the Duchess of Middling. Stage the visit so that every "
-      "ambassador can write home, truthfully, that he was the most important person there."
-    </p>
-    <button class="primary" on.click={game.prepare()}>"Receive the ambassadors"</button>
+    <section>
+      <p class="lede">
+        "You are master of ceremonies to the Duchess of Middling. Stage the visit so that every "
+        "ambassador can write home, truthfully, that he was the most important person there."
+      </p>
+      <button class="primary" on.click={game.prepare()}>"Receive the ambassadors"</button>
+    </section>
+    <section id="frugal">
+      <p>
+        <strong>"A harder game: the frugal summit."</strong>
+        " Each guest’s place at each ceremony is written on a card. Every day the Duchess pays to "
+        "rewrite just the fewest cards that can meet the demands and put all five first, and you "
+        "may not use one more. At the end she draws up her account."
+      </p>
+      <button class="ghost" on.click={game.begin_frugally()}>"Begin a frugal summit"</button>
+    </section>
   </footer>
 }
 
