@@ -36,7 +36,7 @@ pub view Afternoon() {
         }
       </tabs.Tabs>
       <tabs.Panel id="ceremonies">
-        <Stage plan={game.plan} ceremony={game.on_stage} on.move={game.move(value)}/>
+        <Stage plan={game.plan} morning={budget?.morning} ceremony={game.on_stage} on.move={game.move(value)}/>
       </tabs.Panel>
       if budget is some(today) {
         <Purse budget={today} plan={game.plan} on.put_back={game.put_cards_back()}/>

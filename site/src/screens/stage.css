@@ -14,7 +14,7 @@
 .spot[aria-pressed="true"] { background: #fff8 }
 .spot:focus-visible { outline: 3px solid var(--ink); outline-offset: -3px }
 
-.plaque, .worth, .sash { position: absolute; left: 50%; translate: -50%; line-height: 1; text-align: center }
+.plaque, .worth, .sash, .old-card { position: absolute; left: 50%; translate: -50%; line-height: 1; text-align: center }
 
 .plaque {
   bottom: 0.5cqw;
@@ -53,6 +53,22 @@
 .actor.dragged { transition: transform 0.15s }
 
 .sash { bottom: -1cqw; padding: 0.15em 0.5em; border-radius: 1em; background: var(--court-ink); color: white; font-size: 1.5cqw }
+
+/* A rewritten guest has his morning's card over his head. */
+.old-card {
+  bottom: 97%;
+  width: 98%;
+  padding: 0.3cqw 0;
+  border: 1px dashed var(--ink);
+  border-radius: 2px;
+  background: white;
+  box-shadow: 0 0 0 1px white, 0 2px 4px #0008;
+  color: var(--ink);
+  font-size: max(1.7cqw, 0.6rem);
+  font-weight: 700;
+}
+
+.old-card small { display: flex; align-items: center; justify-content: center; gap: 0.25em; color: inherit; font-size: 1em; font-style: italic; font-weight: 400 }
 
 @container (max-width: 560px) {
   .sash { bottom: 2cqw; font-size: 0.58rem }

@@ -1,11 +1,13 @@
 // One ceremony, with its guests. The spots are buttons that stay put, and the figures glide over
 // them, so the keyboard's focus never jumps.
 import browser
+import icons { Icon }
 import page
 import extra/sortable/dragging { Point }
 import ../art/figures { Figure }
 import ../art/scenery { Scenery, garden_x, place_x, stage_width }
 import ../prose/names { card_name, court_name }
+import ../rules/cards { is_rewritten }
 import ../rules/customs { custom_of }
 import ../rules/plan { Move, Plan }
 import ../rules/protocol { Ceremony, Court, Place }
@@ -29,6 +31,13 @@ fn spot_of(plan: Plan, ceremony: Ceremony, guest: Court) -> Spot {
   if plan.place_of(ceremony, guest) is some(place) { :place(place) } else { :garden }
 }
 
+// What the guest's card said this morning, if it has been rewritten since.
+fn old_card(morning: Plan?, plan: Plan, ceremony: Ceremony, guest: Court) -> Text? {
+  cards = try morning
+  if not is_rewritten(cards, plan, ceremony, guest) { return none }
+  card_name(ceremony, cards.place_of(ceremony, guest))
+}
+
 // A point in the window, as percentages of the stage's width and height.
 fn on_stage(pointer: Point) -> Point? {
   stage = try page.rect("#stage")
@@ -44,7 +53,8 @@ fn spot_nearest(point: Point) -> Spot? {
   spots.min_by(spot => (spot.left() - point.x).abs())
 }
 
-pub view Stage(plan: Plan, ceremony: Ceremony, on.move: Move) {
+// `morning` has the morning's cards, in a frugal summit.
+pub view Stage(plan: Plan, morning: Plan?, ceremony: Ceremony, on.move: Move) {
   var frame: HTMLElement? = none
   var held: Court? = none
   var dragged_to: Point? = none
@@ -108,6 +118,13 @@ pub view Stage(plan: Plan, ceremony: Ceremony, on.move: Move) {
         class.target={@target == spot}
         style.left="{spot.left()}%"
         aria-label="{spot.label(ceremony)}: {occupant_name}"
+        aria-describedby={
+          if occupant is some(guest) and old_card(morning, plan, ceremony, guest) is not none {
+            "card-{guest.name}"
+          } else {
+            none
+          }
+        }
         aria-pressed={occupant is not none and occupant == @held}
         on.pointerdown={if occupant is some(guest) { @drag.begin(guest, event.handle) }}
         on.click={if @held is none { @held = occupant } else { put_down(spot) }}
@@ -131,6 +148,11 @@ pub view Stage(plan: Plan, ceremony: Ceremony, on.move: Move) {
         aria-hidden="true"
       >
         <Figure court={guest} standing={standing(plan, guest)}/>
+        if old_card(morning, plan, ceremony, guest) is some(words) {
+          <span id="card-{guest.name}" class="old-card">
+            <small><Icon name={icons.pencil}/>"was "</small>{words}
+          </span>
+        }
         <span class="sash">{court_name(guest)}</span>
       </div>
     }

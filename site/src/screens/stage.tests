@@ -1,5 +1,6 @@
 import test_tabs { css }
-import ../steps { begin, ledger, spot_names }
+import ../rules/samples { agenda_of, costly_thursday }
+import ../steps { begin, ledger, open_frugal, show, spot_names, swap }
 
 with test_tabs
 
@@ -88,4 +89,26 @@ test "a guest is red in the face for just as long as he's slighted" {
   tab.click("Early: Lull")
   tab.click("Last: Hrimm")
   expect tab.count(css("#actor-lull .flush")) == 0
+}
+
+test "just the rewritten guests are marked, each with what his card said that morning" {
+  (morning, demands) = costly_thursday()
+  tab = open_frugal(morning, agenda_of(:thursday, demands))
+  swap(tab, "Toasts", "An hour: Lull", "A word: nobody")
+  expect tab.texts(css(".old-card")) == ["was An hour"]
+  swap(tab, "Toasts", "Half an hour: Karsk", "Peacocks: Hrimm")
+  expect tab.texts(css("#actor-hrimm .old-card")) == ["was Peacocks"]
+  expect tab.texts(css("#actor-karsk .old-card")) == ["was Half an hour"]
+  expect tab.attribute("Peacocks: Karsk", "aria-describedby") == "card-karsk"
+  expect tab.attribute("Ten minutes: Oum", "aria-describedby") is none
+  swap(tab, "Toasts", "A word: Lull", "An hour: Hrimm")
+  expect tab.count(css(".old-card")) == 2 and tab.count(css("#actor-lull .old-card")) == 0
+  show(tab, "Gate")
+  expect tab.count(css(".old-card")) == 0
+}
+
+test "nobody is marked in an ordinary summit" {
+  tab = begin()
+  swap(tab, "Gate", "Early: Lull", "Last: Hrimm")
+  expect tab.count(css(".old-card")) == 0
 }
