@@ -5,6 +5,7 @@ h1 { font-size: 1.65rem; line-height: 1.3 }
 .instructions { display: grid; gap: 0.5rem; color: var(--mist); line-height: 1.25 }
 .instructions strong { color: var(--paper) }
 .controls { display: flex; flex-wrap: wrap; justify-content: space-between; gap: 0.3rem; margin-top: auto }
+#caution { width: 100%; margin: -0.3rem 0 0.3rem; color: var(--gold); font-size: 0.9rem; font-style: italic; line-height: 1.2; text-align: right }
 .controls .primary { width: 100% }
 
 .ledgers {

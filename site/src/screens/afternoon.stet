@@ -58,13 +58,24 @@ pub view Afternoon() {
 }
 
 view Controls() {
+  budget = game.summit.budget()
+
   <div class="controls">
     <button class="ghost" disabled={not game.can_undo} on.click={game.take_back()}>
       <Icon name={icons.undo_2}/>"Undo"
     </button>
-    <button class="ghost" on.click={game.ask_chamberlain()}>
+    <button class="ghost" aria-describedby={if budget is none { none } else { "caution" }} on.click={game.ask_chamberlain()}>
       <Icon name={icons.bell}/>"Ask the old chamberlain"
     </button>
+    if budget is some(today) {
+      <p id="caution">
+        if today.was_chamberlain_asked {
+          "The Duchess’s account says that you asked him today."
+        } else {
+          "Even opening his advice goes in the Duchess’s account."
+        }
+      </p>
+    }
     <button
       class="primary"
       disabled={not game.summit.is_affordable()}

@@ -9,6 +9,7 @@ import ../rules/plan { Plan }
 import ../rules/protocol { Ceremony, Court }
 import ../rules/ranking { puts_everyone_first, ranking, tally }
 import ../rules/summit { Summit }
+import ./account { Account }
 import ./stationery { Headline }
 
 pub view Ending(summit: Summit) {
@@ -25,6 +26,7 @@ pub view Ending(summit: Summit) {
     </div>
     for court in Court.all { <History plan={summit.plan} court={court}/> }
     <Daybook plan={summit.plan}/>
+    if summit.budget() is not none { <Account summit={summit}/> }
     <button class="primary" on.click={Window.print()}>"Print the histories"</button>
   </div>
 }
