@@ -40,7 +40,7 @@ h1 { font-size: 1.65rem; line-height: 1.3 }
   outline-offset: -6px; /* At the tab's edge, a dark ring would be lost against the page. */
 }
 
-.share { min-width: 1.4em; border-radius: 2px; background: var(--paper); color: var(--ink); font-size: 0.85em; font-weight: 700; line-height: 1.25 }
+.share { min-width: 1.4em; margin-inline: 0.35em; border-radius: 2px; background: var(--paper); color: var(--ink); font-size: 0.85em; font-weight: 700; line-height: 1.25 }
 
 /* A dot marks each ceremony in which a demand is still unmet. */
 .wanting { position: relative }

@@ -105,8 +105,8 @@ view Instructions() {
     </li>
     if game.summit.budget() is not none {
       <li>
-        <strong>"A card is rewritten"</strong>
-        " only while its guest is away from this morning’s place, so experiments are free."
+        <strong>"A card counts as rewritten"</strong>
+        " only while it differs from this morning’s, so experiments are free."
       </li>
     }
   </ul>

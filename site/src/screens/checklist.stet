@@ -25,9 +25,9 @@ pub view Checklist(plan: Plan, demands: [Demand], budget: Budget?) {
 }
 
 fn thrift(budget: Budget, plan: Plan) -> Text {
-  rule = "At most {card_count(budget.allowance())} may be rewritten."
-  if budget.covers(plan) { return rule }
-  "{rule} You are {card_count(budget.spent_on(plan) - budget.allowance())} over."
+  allowance = budget.allowance()
+  if budget.covers(plan) { return "At most {card_count(allowance)} may be rewritten." }
+  "You are {card_count(budget.spent_on(plan) - allowance)} over the allowance of {allowance}."
 }
 
 view Condition(is_met: Bool, words: Str, is_optional: Bool = false) {

@@ -51,11 +51,13 @@ test "a card over the allowance holds up the ceremonies, before and after a relo
   for _ in 0..2 {
     expect tab.texts(css(".verdict")) == List.filled(5, "Counts himself first")
     expect count(tab) == "8 of 7 cards" and tab.texts(css(".share")) == ["2", "4", "2"]
-    expect tab.texts(css(".unmet .words"))
-      == ["At most 7 cards may be rewritten. You are 1 card over."]
+    expect tab.texts(css(".unmet .words")) == ["You are 1 card over the allowance of 7."]
     expect tab.is_disabled("Hold the ceremonies")
     tab.reload()
   }
+
+  swap(tab, "Gate", "First: Karsk", "On time: Aubrenne")
+  expect tab.texts(css(".unmet .words")).has("You are 3 cards over the allowance of 7.")
 }
 
 test "the chamberlain brings a stage that's over its allowance back within it" {
