@@ -18,6 +18,7 @@ h2 { color: var(--court-ink, var(--ink)); font-size: 1.8rem; line-height: 1.1 }
 .opening::first-letter { float: left; padding-right: 0.1em; color: var(--court-ink); font-size: 3em; line-height: 0.9 }
 .footnote { padding-top: 0.4rem; border-top: 1px solid #33222b40 }
 figcaption { margin-top: 0.7rem; font-style: italic; text-align: center; text-wrap: balance }
+.signatory { white-space: nowrap }
 
 .plate {
   display: flex;

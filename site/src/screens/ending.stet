@@ -62,7 +62,11 @@ view Plate(plan: Plan, court: Court) {
     </div>
     <figcaption>
       "The signatories, in order of greatness: "
-      "{ranked.map(guest => "{court_name(guest)} {tally(plan, court, guest)}").join(", ")}."
+      for rank, guest in ranked key rank {
+        if rank > 0 { ", " }
+        <span class="signatory">"{court_name(guest)} {tally(plan, court, guest)}"</span>
+      }
+      "."
     </figcaption>
   </figure>
 }

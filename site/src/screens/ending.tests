@@ -114,3 +114,13 @@ test "a printout ends with the daybook, so that no blank space spills onto anoth
   (whole, last) = (tab.bounding_box(css("html")), tab.bounding_box(css("#daybook")))
   expect whole.y + whole.height == last.y + last.height
 }
+
+test "at no width does a caption break between a court and its count" {
+  set_time_limit(2m)
+  tab = open_summit(summit_after(4, 1))
+  for width in 320..=1280 by 40 {
+    tab.resize(width, 800)
+    heights = tab.bounding_boxes(css(".signatory")).map(box => box.height)
+    expect heights.size == 25 and heights.all(height => height < 20.0)
+  }
+}

@@ -107,3 +107,19 @@ test "on any night, the headline says how the day went, and only agreement lets 
   expect tab.is_visible("Send the couriers") == (is_agreed and summit.plan.day != :thursday)
   expect tab.is_visible("Sign the treaty") == (is_agreed and summit.plan.day == :thursday)
 }
+
+test "in a wide window, the buttons are in sight and clear of the letters, however far it's scrolled" {
+  set_time_limit(2m)
+  var summit = summit_staged(each(0, 3), :agreeable)
+  summit.hold_ceremonies()
+  tab = open_summit(summit)
+  tab.set_reduced_motion(true)
+  (width, height) = [(1280, 800), (1024, 768), (1440, 700)][each(0..3)]
+  tab.resize(width, height)
+  for _ in 0..5 {
+    buttons = tab.bounding_box(css(".choices"))
+    expect buttons.y >= 0.0 and buttons.y + buttons.height <= F64(height)
+    expect not tab.bounding_boxes(css("article")).any(letter => letter.overlaps(buttons))
+    tab.scroll_by(css(".choices"), 0.0, 300.0)
+  }
+}

@@ -71,8 +71,10 @@
 .old-card small { display: flex; align-items: center; justify-content: center; gap: 0.25em; color: inherit; font-size: 1em; font-style: italic; font-weight: 400 }
 
 @container (max-width: 560px) {
+  /* A plaque may take two lines here, so the guests stand back from it. */
+  .actor { bottom: max(11%, 1.45rem) }
   .sash { bottom: 2cqw; font-size: 0.58rem }
-  .plaque { z-index: 1; bottom: 0; line-height: 0.9 }
+  .plaque { bottom: 0; line-height: 0.9 }
 }
 
 @media (hover: hover) {

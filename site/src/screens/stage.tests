@@ -1,6 +1,6 @@
 import test_tabs { css }
-import ../rules/samples { agenda_of, costly_thursday }
-import ../steps { begin, ledger, open_frugal, show, spot_names, swap }
+import ../rules/samples { agenda_of, costly_thursday, summit_staged }
+import ../steps { begin, ledger, open_frugal, open_summit, show, spot_names, swap }
 
 with test_tabs
 
@@ -111,4 +111,18 @@ test "nobody is marked in an ordinary summit" {
   tab = begin()
   swap(tab, "Gate", "Early: Lull", "Last: Hrimm")
   expect tab.count(css(".old-card")) == 0
+}
+
+test "on a phone, neither a guest nor his sash covers a plaque, even one of two lines" {
+  set_time_limit(2m)
+  tab = open_summit(summit_staged(3, :as_advised))
+  tab.set_reduced_motion(true)
+  tab.resize(each(320, 360, 390, 430, 560), 800)
+  for ceremony in tab.texts(css("[role=tab]")) {
+    show(tab, ceremony)
+    plaques = tab.bounding_boxes(css(".plaque"))
+    for box in tab.bounding_boxes(css(".actor, .sash")) {
+      expect not plaques.any(plaque => plaque.overlaps(box))
+    }
+  }
 }
