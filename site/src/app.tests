@@ -66,6 +66,14 @@ test "clicking at random breaks nothing" {
   expect tab.count(css("main")) == 1
 }
 
+test "clicking at random breaks nothing in a frugal summit" {
+  set_time_limit(2m)
+  tab = open_tab("/")
+  tab.click("Begin a frugal summit")
+  tab.run_random_steps(60)
+  expect tab.count(css("main")) == 1
+}
+
 test "the opening says so if it stands in for a summit that couldn't be read" {
   tab = begin()
   saved = tab.stored(:local, "summit") else panic("nothing was saved")

@@ -1,7 +1,7 @@
 import json
-import test_tabs { BrowserTab, css }
+import test_tabs { BrowserTab, css, open_tab }
 import ./rules/summit { Phase }
-import ./rules/samples { summit_after, summit_staged }
+import ./rules/samples { frugal_monday, summit_after, summit_staged, won_alone }
 import ./steps { begin, open_summit, please_everyone_on_monday, swap }
 
 with test_tabs
@@ -60,6 +60,26 @@ test "no button on any screen changes a summit that its tab hasn't shown" {
     go_through_with(tab, label)
     expect saved_summit(tab) == newer
   }
+}
+
+test "a frugal tab that has fallen behind neither puts cards back nor gets advice for nothing" {
+  tab = open_summit(frugal_monday())
+  swap(tab, "Gate", "Early: Lull", "Last: Hrimm")
+  var newer = won_alone(frugal_monday(), 1, 0)
+  newer.prepare()
+  save_unheard(tab, newer)
+  tab.click(each("Put the morning’s cards back", "Ask the old chamberlain"))
+  expect saved_summit(tab) == newer
+  expect tab.is_visible("Tuesday: the prisoners") and not tab.is_visible("Thank him")
+}
+
+test "advice that's opened in one tab stays on the account when another moves" {
+  first = open_summit(frugal_monday())
+  second = open_tab("/")
+  first.click("Ask the old chamberlain")
+  swap(second, "Gate", "Early: Lull", "Last: Hrimm")
+  second.click("Undo")
+  expect saved_summit(first)?.budgets.map(budget => budget.was_chamberlain_asked) == some([true])
 }
 
 test "the game goes on when it can't be saved, and is saved once it can be" {

@@ -36,7 +36,12 @@ pub view Afternoon() {
         }
       </tabs.Tabs>
       <tabs.Panel id="ceremonies">
-        <Stage plan={game.plan} morning={budget?.morning} ceremony={game.on_stage} on.move={game.move(value)}/>
+        <Stage
+          plan={game.plan}
+          morning={budget?.morning}
+          ceremony={game.on_stage}
+          on.move={game.move(value)}
+        />
       </tabs.Panel>
       if budget is some(today) {
         <Purse budget={today} plan={game.plan} on.put_back={game.put_cards_back()}/>
@@ -64,7 +69,11 @@ view Controls() {
     <button class="ghost" disabled={not game.can_undo} on.click={game.take_back()}>
       <Icon name={icons.undo_2}/>"Undo"
     </button>
-    <button class="ghost" aria-describedby={if budget is none { none } else { "caution" }} on.click={game.ask_chamberlain()}>
+    <button
+      class="ghost"
+      aria-describedby={if budget is none { none } else { "caution" }}
+      on.click={game.ask_chamberlain()}
+    >
       <Icon name={icons.bell}/>"Ask the old chamberlain"
     </button>
     if budget is some(today) {

@@ -1,7 +1,7 @@
 import test_tabs { css, open_tab }
 import ../prose/answers { terms }
 import ../rules/ranking { puts_everyone_first, slights_nobody }
-import ../rules/samples { Staging, summit_staged }
+import ../rules/samples { Staging, frugal_monday, summit_staged }
 import ../steps { begin, open_summit, reach_tuesday, swap }
 
 with test_tabs
@@ -69,7 +69,7 @@ test "on a narrow screen, the button that the keyboard reaches isn't behind the 
 test "the keyboard's focus is in sight at each control, however the window is sized and scrolled" {
   set_time_limit(2m)
   (width, height) = [(320, 640), (390, 700), (900, 1000), (740, 360), (1280, 600)][each(0..5)]
-  tab = open_summit(summit_staged(3, :careless))
+  tab = open_summit(if each(false, true) { frugal_monday() } else { summit_staged(3, :careless) })
   swap(tab, "Gate", css("#spot-1"), css("#spot-2"))
   tab.resize(width, height)
   for distance in [150.0, 300.0, 450.0, 600.0, 750.0] {
