@@ -17,9 +17,35 @@ type Halves { upper: Frozen<Bundle>, lower: Frozen<Bundle> }
 
 pub type Bundles = [Frozen<Bundle>; 6]
 
+// The scores are under the bundle's ceiling, and under those of some chain of its halves.
+pub spec fn has_room_for(bundle: Bundle, scores: Scores) -> Bool {
+  (every column in 0..columns { scores[column] <= bundle.ceiling[column] })
+    and if bundle.halves is some(halves) {
+      has_room_for(halves.upper.value, scores) or has_room_for(halves.lower.value, scores)
+    }
+}
+
+// One set of scores from each bundle, which together reach the goal.
+pub spec fn is_solution(picked: [Scores; 6], bundles: Bundles, goal: Scores) -> Bool {
+  (every at in 0..6 { has_room_for(bundles[at].value, picked[at]) }) and reaches(picked, goal)
+}
+
+pub spec fn reaches(picked: [Scores; 6], goal: Scores) -> Bool {
+  every column in 0..columns {
+    picked[0][column]
+        + picked[1][column]
+        + picked[2][column]
+        + picked[3][column]
+        + picked[4][column]
+        + picked[5][column]
+      >= goal[column]
+  }
+}
+
 // Halves the candidates by the column in which they differ most, and then halves the halves.
 pub fn bundle(candidates: [Candidate]) -> Frozen<Bundle> {
   require not candidates.is_empty()
+  claim every candidate in candidates { has_room_for(result.value, candidate.scores) }
 
   sample = candidates[0].lineup
   (floor, ceiling) = extremes(candidates)
@@ -41,6 +67,9 @@ pub fn bundle(candidates: [Candidate]) -> Frozen<Bundle> {
 
 fn extremes(candidates: [Candidate]) -> (Scores, Scores) {
   require not candidates.is_empty()
+  claim every candidate in candidates {
+    every column in 0..columns { candidate.scores[column] <= result.1[column] }
+  }
 
   var floor = candidates[0].scores, ceiling = candidates[0].scores
   for candidate in candidates {
@@ -57,6 +86,10 @@ fn total(scores: Scores) -> Int { scores.sum(score => Int(score)) }
 
 // Returns none if no pick of one candidate from each bundle reaches the goal.
 pub fn pick(bundles: Bundles, goal: Scores) -> [Lineup; 6]? {
+  claim if result is none {
+    every picked: [Scores; 6] { not is_solution(picked, bundles, goal) }
+  }
+
   if not may_reach(bundles, goal) { return none }
   var at = 0
   for other in 1..6 {
@@ -76,6 +109,10 @@ pub fn pick(bundles: Bundles, goal: Scores) -> [Lineup; 6]? {
 }
 
 fn may_reach(bundles: Bundles, goal: Scores) -> Bool {
+  claim if not result {
+    every picked: [Scores; 6] { not is_solution(picked, bundles, goal) }
+  }
+
   [a, b, c, d, e, f] = bundles
   for column in 0..columns {
     best = Int(a.ceiling[column])

@@ -34,9 +34,23 @@ pub fn step_toward(stage: Plan, goal: Plan) -> Step? {
 
   ceremony = try Ceremony.all.first_where(at => cards_apart_at(stage, goal, at) > 0)
   guest = try Court.all.first_where(court => is_rewritten(stage, goal, ceremony, court))
-  if goal.place_of(ceremony, guest) is some(place) {
-    Step { ceremony, move: :to_place(guest, place) }
+  move: Move = if goal.place_of(ceremony, guest) is some(place) {
+    :to_place(guest, place)
   } else {
-    Step { ceremony, move: :to_garden(guest) }
+    :to_garden(guest)
   }
+
+  step = Step { ceremony, move }
+  spec after = step.taken_from(stage)
+  prove not is_rewritten(after, goal, ceremony, guest)
+  prove every other: Court {
+    if is_rewritten(after, goal, ceremony, other) { is_rewritten(stage, goal, ceremony, other) }
+  }
+
+  prove cards_apart_at(after, goal, ceremony) < cards_apart_at(stage, goal, ceremony)
+  prove every other: Ceremony {
+    cards_apart_at(after, goal, other) <= cards_apart_at(stage, goal, other)
+  }
+
+  step
 }

@@ -25,8 +25,12 @@ pub fn Lineup.in_order(order: [Court; 5], away: Court? = none) -> Lineup {
 
 // All 720 of them: 120 orders, each with nobody away or with one of the five.
 pub fn all_lineups() -> List<Lineup> {
+  claim every lineup: Lineup { result.has(lineup) }
+
   var lineups = List<Lineup>()
   for code in 0..3125 {
+    invariant every lineup: Lineup { code_of(lineup) >= code or lineups.has(lineup) }
+
     places: [Place; 5] = [code / 625, code / 125 % 5, code / 25 % 5, code / 5 % 5, code % 5]
     if not (places.has(0) and places.has(1) and places.has(2) and places.has(3) and places.has(4)) {
       continue
@@ -37,6 +41,12 @@ pub fn all_lineups() -> List<Lineup> {
   }
 
   lineups
+}
+
+// A lineup's places, as the digits of a number in base 5.
+spec fn code_of(lineup: Lineup) -> Int {
+  [a, b, c, d, e] = lineup.places
+  625 * a + 125 * b + 25 * c + 5 * d + e
 }
 
 pub fn Lineup.place_kept_for(self, guest: Court) -> Place { @places[Int(guest)] }
