@@ -1,5 +1,6 @@
 import widgets/dialog
 import ./game
+import ./rules/budget { draw_monday }
 import ./rules/summit { Summit }
 import ./screens/afternoon { Afternoon }
 import ./screens/ending { Ending }
@@ -16,6 +17,9 @@ claim never uses Storage.set except [game.play]
 
 // The courts' whims are drawn afresh each night.
 claim before Summit.send_dispatches(_, seed) { Random.below returned seed }
+
+// So are a frugal Monday's cards.
+claim before draw_monday(seed) { Random.below returned seed }
 
 view Page() {
   <main class="dark phase-{game.summit.phase.name}">

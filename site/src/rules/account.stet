@@ -13,6 +13,12 @@ pub data Entry {
 
 // One entry for each day so far. An ordinary summit has none.
 pub fn account(summit: Summit) -> List<Entry> {
+  claim result.size == summit.budgets.size
+  claim every day, entry in result { Int(entry.day) == day }
+  claim if summit.phase == :signed {
+    every entry in result { entry.rewritten <= entry.allowance }
+  }
+
   List.filled_by(summit.budgets.size, day => {
     budget = summit.budgets[day]
     held = summit.earlier_days.get(day) else summit.plan

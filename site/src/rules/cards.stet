@@ -11,6 +11,16 @@ pub fn cards_apart_at(before: Plan, after: Plan, ceremony: Ceremony) -> Int {
 }
 
 pub fn cards_apart(before: Plan, after: Plan) -> Int {
+  // Each guest has one card for each ceremony of the day, with his place or the peacocks on it.
+  claim if before.day == after.day {
+    result == Ceremony.all.sum(
+      at => Court.all.count(
+        guest => before.day.holds(at)
+          and before.lineup(at).place_of(guest) != after.lineup(at).place_of(guest)
+      )
+    )
+  }
+
   Ceremony.all.sum(ceremony => cards_apart_at(before, after, ceremony))
 }
 
@@ -52,5 +62,15 @@ pub fn step_toward(stage: Plan, goal: Plan) -> Step? {
     cards_apart_at(after, goal, other) <= cards_apart_at(stage, goal, other)
   }
 
+  proof one_ceremony_nearer(stage, after, goal, ceremony)
   step
+}
+
+proof fn one_ceremony_nearer(stage: Plan, after: Plan, goal: Plan, ceremony: Ceremony) {
+  require cards_apart_at(after, goal, ceremony) < cards_apart_at(stage, goal, ceremony)
+  require every other: Ceremony {
+    cards_apart_at(after, goal, other) <= cards_apart_at(stage, goal, other)
+  }
+
+  claim cards_apart(after, goal) < cards_apart(stage, goal)
 }

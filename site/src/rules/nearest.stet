@@ -8,10 +8,14 @@ import ./plan { Lineup, Plan, all_lineups }
 import ./protocol { Ceremony, Court }
 import ./ranking { honor, puts_everyone_first, tally }
 
-// No more than this many cards may differ from the morning's.
+// No more than this many cards may differ from the morning's. A day has at most 30.
 pub data Limit { morning: Plan, cards: Int } where 0 <= cards <= 30
 
 pub fn is_win(plan: Plan, demands: [Demand], limit: Limit?) -> Bool {
+  claim if limit is none {
+    result == (puts_everyone_first(plan) and every demand in demands { demand.is_met(plan) })
+  }
+
   if limit is some(most) and cards_apart(most.morning, plan) > most.cards { return false }
   puts_everyone_first(plan) and demands.all(demand => demand.is_met(plan))
 }
@@ -62,6 +66,7 @@ pub fn nearest_win(stage: Plan, demands: [Demand], limit: Limit?, known: Plan) -
       continue
     }
 
+    // That nothing is missed is proved. That what's found is a win is checked here.
     found = Plan { ..stage, lineups }
     if not is_win(found, demands, limit) or cards_apart(stage, found) > cards {
       panic("the scores disagree with the rules")
@@ -244,4 +249,33 @@ proof fn only_its_own_cards_count(
   require every guest: Court { a.place_of(ceremony, guest) == b.place_of(ceremony, guest) }
   claim scores(stage, a, ceremony, limit) == scores(stage, b, ceremony, limit)
   claim meets_demands_at(a, ceremony, demands) == meets_demands_at(b, ceremony, demands)
+}
+
+// Afternoons with the same cards are judged the same.
+pub proof fn only_cards_count(a: Plan, b: Plan, demands: [Demand], limit: Limit?) {
+  require a.day == b.day and cards_apart(a, b) == 0
+  claim is_win(a, demands, limit) == is_win(b, demands, limit)
+
+  prove every ceremony: Ceremony {
+    every guest: Court { a.place_of(ceremony, guest) == b.place_of(ceremony, guest) }
+  }
+
+  prove every judge: Court {
+    every guest: Court { tally(a, judge, guest) == tally(b, judge, guest) }
+  } by {
+    prove every ceremony: Ceremony {
+      honor(a, judge, guest, ceremony) == honor(b, judge, guest, ceremony)
+    }
+  }
+
+  prove every demand in demands { demand.is_met(a) == demand.is_met(b) }
+  prove puts_everyone_first(a) == puts_everyone_first(b)
+
+  if limit is some(most) {
+    prove every ceremony: Ceremony {
+      cards_apart_at(most.morning, a, ceremony) == cards_apart_at(most.morning, b, ceremony)
+    }
+
+    prove cards_apart(most.morning, a) == cards_apart(most.morning, b)
+  }
 }

@@ -1,8 +1,9 @@
 // The whole visit, from Monday's first plan to Thursday's treaty.
 import json { Json }
 import ./agenda { Agenda }
-import ./budget { Budget }
-import ./chamberlain { Counsel, counsel }
+import ./budget { Budget, is_exact }
+import ./cards { cards_apart }
+import ./chamberlain { Counsel, counsel, is_sound }
 import ./dispatch { Dispatch }
 import ./nearest { is_win }
 import ./plan { Lineup, Plan }
@@ -64,6 +65,30 @@ pub type Summit {
       }
     }
   }
+  // A summit turns frugal only at its opening, and stays so.
+  claim every method {
+    @budgets.is_empty() == old @budgets.is_empty()
+      or old (@phase == :morning and @plan.day == :monday and @budgets.is_empty())
+  }
+  // A day's cards and its allowance never change, and a question to the chamberlain is never
+  // erased.
+  claim every method {
+    every day, before in old @budgets {
+      @budgets.get(day) is some(now)
+        and now.morning == before.morning
+        and now.allowance() == before.allowance()
+        and (now.was_chamberlain_asked or not before.was_chamberlain_asked)
+    }
+  }
+  // A frugal day begins with no card rewritten, nobody asked, and the least allowance that can win
+  // it.
+  claim every method {
+    if @budgets.size != old @budgets.size and @budgets.last() is some(today) {
+      today.morning == @plan
+        and not today.was_chamberlain_asked
+        and is_exact(today, @agenda.demands)
+    }
+  }
 
 pub Summit is Json
 
@@ -85,6 +110,12 @@ pub fn Summit.budget(self) -> read Budget? { @budgets.last() }
 
 // Starts a frugal summit's first afternoon, with these cards. It can only be chosen at the opening.
 pub fn Summit.begin_frugally(edit self, cards: [Lineup; 6]) {
+  claim if old (@phase == :morning and @plan.day == :monday and @budgets.is_empty()) {
+    @phase == :afternoon and @plan.lineups == cards and @budgets.size == 1
+  } else {
+    identical(self, old self)
+  }
+
   if @phase != :morning or @plan.day != :monday or not @budgets.is_empty() { return }
   @plan.lineups = cards
   @budgets.push(Budget(@plan, @agenda))
@@ -108,6 +139,13 @@ pub fn Summit.arrange(edit self, lineups: [Lineup; 6]) {
 
 // There's no other way to hear him, so a frugal summit's account can't miss it.
 pub fn Summit.ask_chamberlain(edit self) -> Counsel? {
+  claim (result is none) == (@phase != :afternoon)
+  claim @phase == old @phase and @plan == old @plan
+  claim if result is some(advice) {
+    is_sound(advice, @plan, @agenda.demands, @budget()?.limit())
+      and if @budget() is some(today) { today.was_chamberlain_asked }
+  }
+
   if @phase != :afternoon { return none }
   if @budgets.is_empty() {
     return counsel(@plan, @agenda.demands, none, @agenda.solution)
@@ -118,7 +156,14 @@ pub fn Summit.ask_chamberlain(edit self) -> Counsel? {
   counsel(@plan, @agenda.demands, today.limit(), today.cheapest_win)
 }
 
-pub fn Summit.is_affordable(self) -> Bool { @budget()?.covers(@plan) else true }
+pub fn Summit.is_affordable(self) -> Bool {
+  claim result
+    == if @budgets.last() is some(today) {
+      cards_apart(today.morning, @plan) <= cards_apart(today.morning, today.cheapest_win)
+    }
+
+  @budget()?.covers(@plan) else true
+}
 
 pub fn Summit.hold_ceremonies(edit self) {
   claim @plan == old @plan
