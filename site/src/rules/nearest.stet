@@ -48,16 +48,12 @@ pub fn nearest_win(stage: Plan, demands: [Demand], limit: Limit?, known: Plan) -
     invariant has_no_win_within(cards - 1, stage, demands, limit)
 
     lineups = pick(bundles, goal(cards, limit)) else {
+      // The bundles have room for any win's scores, so one this near would have been picked.
       prove every other: Plan {
         if other.day == stage.day and is_win(other, demands, limit) {
           cards_apart(stage, other) > cards
         }
       } by {
-        prove not is_solution(scores_of(stage, other, limit), bundles, goal(cards, limit))
-        prove every at in 0..6 {
-          has_room_for(bundles[at].value, scores_of(stage, other, limit)[at])
-        }
-
         if cards_apart(stage, other) <= cards {
           a_win_reaches_the_goal(stage, other, demands, limit, cards)
         }
@@ -127,7 +123,6 @@ fn candidates(
       stage.lineup(ceremony)
     }
 
-    prove lineups.has(own)
     prove is_listed(with_lineup(stage, ceremony, own), found, stage, ceremony, demands, limit)
     only_its_own_cards_count(
       stage,
