@@ -5,6 +5,7 @@ import ./plan { Lineup }
 
 pub const columns = 22
 
+type Column = Int where 0 <= it < columns
 pub type Score = Int where -1000 <= it <= 1000
 pub type Scores = [Score; columns]
 
@@ -13,7 +14,11 @@ pub data Candidate { lineup: Lineup, scores: Scores }
 // `ceiling` is the best score in each column. A bundle has no halves once its candidates all score
 // the same, and `sample` then stands for them. `gain` is how far halving it lowers the ceiling.
 pub type Bundle { sample: Lineup, ceiling: Scores, halves: Halves?, gain: Size }
-type Halves { upper: Frozen<Bundle>, lower: Frozen<Bundle> }
+type Halves { upper: Half, lower: Half }
+
+// `fallen` has the columns in which the half's ceiling is below the whole's, with the steepest fall
+// first. No other column can rule the half out.
+type Half { bundle: Frozen<Bundle>, fallen: List<Column> }
 
 pub type Bundles = [Frozen<Bundle>; 6]
 
@@ -21,7 +26,8 @@ pub type Bundles = [Frozen<Bundle>; 6]
 pub spec fn has_room_for(bundle: Bundle, scores: Scores) -> Bool {
   (every column in 0..columns { scores[column] <= bundle.ceiling[column] })
     and if bundle.halves is some(halves) {
-      has_room_for(halves.upper.value, scores) or has_room_for(halves.lower.value, scores)
+      has_room_for(halves.upper.bundle.value, scores)
+        or has_room_for(halves.lower.bundle.value, scores)
     }
 }
 
@@ -61,9 +67,17 @@ pub fn bundle(candidates: [Candidate]) -> Frozen<Bundle> {
   middle = (ceiling[widest] + floor[widest]).floor_div(2)
   upper = bundle(candidates.filter(candidate => candidate.scores[widest] > middle))
   lower = bundle(candidates.filter(candidate => candidate.scores[widest] <= middle))
+  halves = Halves { upper: half(upper, ceiling), lower: half(lower, ceiling) }
   gain = 2 * total(ceiling) - total(upper.ceiling) - total(lower.ceiling)
-  Frozen.of(Bundle { sample, ceiling, halves: Halves { upper, lower }, gain })
+  Frozen.of(Bundle { sample, ceiling, halves, gain })
 }
+
+fn half(part: Frozen<Bundle>, whole: Scores) -> Half {
+  fallen = all_columns().filter(column => part.ceiling[column] < whole[column])
+  Half { bundle: part, fallen: fallen.sorted_by(column => part.ceiling[column] - whole[column]) }
+}
+
+fn all_columns() -> List<Column> { List.filled_by(columns, column => column) }
 
 fn extremes(candidates: [Candidate]) -> (Scores, Scores) {
   require not candidates.is_empty()
@@ -90,7 +104,15 @@ pub fn pick(bundles: Bundles, goal: Scores) -> [Lineup; 6]? {
     every picked: [Scores; 6] { not is_solution(picked, bundles, goal) }
   }
 
-  if not may_reach(bundles, goal) { return none }
+  if may_reach(bundles, goal, all_columns()) { narrow(bundles, goal) } else { none }
+}
+
+// Tries each half of the bundle that has the most to gain from halving, until none has halves.
+fn narrow(bundles: Bundles, goal: Scores) -> [Lineup; 6]? {
+  claim if result is none {
+    every picked: [Scores; 6] { not is_solution(picked, bundles, goal) }
+  }
+
   var at = 0
   for other in 1..6 {
     if bundles[other].gain > bundles[at].gain { at = other }
@@ -102,19 +124,22 @@ pub fn pick(bundles: Bundles, goal: Scores) -> [Lineup; 6]? {
   }
 
   var narrowed = bundles
-  narrowed[at] = halves.upper
-  if pick(narrowed, goal) is some(lineups) { return lineups }
-  narrowed[at] = halves.lower
-  pick(narrowed, goal)
+  narrowed[at] = halves.upper.bundle
+  if may_reach(narrowed, goal, halves.upper.fallen) and narrow(narrowed, goal) is some(lineups) {
+    return lineups
+  }
+
+  narrowed[at] = halves.lower.bundle
+  if may_reach(narrowed, goal, halves.lower.fallen) { narrow(narrowed, goal) } else { none }
 }
 
-fn may_reach(bundles: Bundles, goal: Scores) -> Bool {
+fn may_reach(bundles: Bundles, goal: Scores, doubtful: [Column]) -> Bool {
   claim if not result {
     every picked: [Scores; 6] { not is_solution(picked, bundles, goal) }
   }
 
   [a, b, c, d, e, f] = bundles
-  for column in 0..columns {
+  for column in doubtful {
     best = Int(a.ceiling[column])
       + b.ceiling[column]
       + c.ceiling[column]

@@ -48,20 +48,20 @@ pub fn costly_thursday() -> (Plan, List<Demand>) {
 // from a win was worked out by another program.
 pub fn hardest_thursday() -> (Plan, Agenda) {
   lineups = [
-    Lineup.in_order([:aubrenne, :oum, :lull, :karsk, :hrimm]),
-    Lineup.in_order([:hrimm, :oum, :aubrenne, :karsk, :lull], away: :oum),
-    Lineup.in_order([:karsk, :aubrenne, :oum, :lull, :hrimm], away: :oum),
-    Lineup.in_order([:hrimm, :oum, :karsk, :aubrenne, :lull], away: :hrimm),
-    Lineup.in_order([:oum, :hrimm, :karsk, :aubrenne, :lull]),
-    Lineup.in_order([:lull, :karsk, :hrimm, :oum, :aubrenne], away: :karsk),
+    Lineup.in_order([:aubrenne, :lull, :karsk, :oum, :hrimm], away: :hrimm),
+    Lineup.in_order([:hrimm, :oum, :aubrenne, :karsk, :lull]),
+    Lineup.in_order([:oum, :karsk, :lull, :hrimm, :aubrenne], away: :lull),
+    Lineup.in_order([:karsk, :oum, :hrimm, :aubrenne, :lull], away: :lull),
+    Lineup.in_order([:karsk, :hrimm, :oum, :aubrenne, :lull]),
+    Lineup.in_order([:karsk, :hrimm, :aubrenne, :oum, :lull], away: :aubrenne),
   ]
 
   demands: List<Demand> = [
-    Demand { court: :aubrenne, ceremony: :gifts, wish: :attend },
-    Demand { court: :lull, ceremony: :fire, wish: :outdo(:hrimm) },
-    Demand { court: :hrimm, ceremony: :gifts, wish: :beside(:aubrenne) },
-    Demand { court: :karsk, ceremony: :portrait, wish: :attend },
-    Demand { court: :oum, ceremony: :portrait, wish: :attend },
+    Demand { court: :aubrenne, ceremony: :portrait, wish: :attend },
+    Demand { court: :lull, ceremony: :gate, wish: :attend },
+    Demand { court: :hrimm, ceremony: :fire, wish: :beside(:aubrenne) },
+    Demand { court: :karsk, ceremony: :toasts, wish: :attend },
+    Demand { court: :oum, ceremony: :gifts, wish: :banish(:hrimm) },
   ]
 
   (Plan { day: :thursday, lineups }, agenda_of(:thursday, demands))
