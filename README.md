@@ -62,10 +62,19 @@ These hold for every way of staging the ceremonies.
 | A demand takes up what that court's own ambassador wrote of that afternoon: his absence, another's absence, or another's place. The exception is a demand for the best place, which needs only a ceremony that the court counts. | summit.stet, replies.stet |
 | No court makes two demands in a day, and there are at most two on Tuesday, three on Wednesday and five on Thursday. | summit.stet, replies.stet |
 | Every day can be won, with its demands met and all five first alone. The search for such a plan isn't proved. Its answer is checked on every call, and a demand that it can't satisfy is never made. | agenda.stet |
+| Two afternoons are as far apart as the number of that day's cards in which they differ. | cards.stet |
+| No afternoon of a frugal summit is held over its allowance, and any that's within it can be held. | summit.stet, account.stet |
+| A frugal day begins with no card rewritten, and neither its morning's cards nor its allowance ever changes. A summit turns frugal only at its opening, and stays so. | summit.stet |
+| A frugal day can be won within its allowance, with its demands met and all five first alone, and not with a card fewer. | summit.stet, budget.stet |
+| The cards that are drawn for a frugal Monday have nobody away, and can't be won with fewer than four. The later ceremonies keep the clerks' draft. | budget.stet |
+| The chamberlain heads for a win that's within any allowance, no such win is nearer to the stage, and he says how far it is. He offers a move just when the stage isn't such a win. Each move lowers the count that he gives next, so taking them one after another ends in one. | chamberlain.stet, summit.stet |
+| When a frugal summit gives his advice, it notes that he was asked that day, and no later step erases the note. | summit.stet |
 
-Three more are proved in site/src/app.stet, for every handler on the page: the seed for a night's replies is a number that was just drawn at random, the step that starts over is taken only after a yes, and nothing is saved except by `play` in game.stet. That `play` spares another tab's work, and that no other step forgets the summit, are only tested. These three rest on Stet's experimental model of a page.
+The allowance and the advice both come from the search in nearest.stet and bundles.stet. It's proved never to overlook a nearer win. That the afternoon it finds is a win is checked on every call, and it would panic otherwise.
 
-The proofs stop at the rules' values, and say nothing of the words or the drawing. They also follow a summit only as it's played. One that's read from the browser is checked then for a rightful signature, for earlier days that are in order and slight nobody, for a day that can be won, and for at most one demand per court and none on Monday. It isn't checked for where its demands came from, or against the day's limit.
+Four more are proved in site/src/app.stet, for every handler on the page: the seed for a night's replies is a number that was just drawn at random, so is the seed for a frugal Monday's cards, the step that starts over is taken only after a yes, and nothing is saved except by `play` in game.stet. That `play` spares another tab's work, and that no other step forgets the summit, are only tested. These four rest on Stet's experimental model of a page.
+
+The proofs stop at the rules' values, and say nothing of the words or the drawing. They also follow a summit only as it's played. One that's read from the browser is checked then for a rightful signature, for earlier days that are in order and slight nobody, for a day that can be won, and for at most one demand per court and none on Monday. A frugal one is also checked for afternoons that were held over their allowance, and for a win within today's. A save isn't checked for where its demands or its morning's cards came from, against the day's limit on demands, or for whether its allowance is the least that would do.
 
 ### Only tested
 
@@ -75,12 +84,17 @@ The proofs stop at the rules' values, and say nothing of the words or the drawin
 - **The letters, their margins, the histories and the daybook.** A reader with its own phrase book, prose/reader.tests, turns them back into events for many afternoons, and fails at a statement of fact that it can't follow. All fifteen conclusions are checked, so that only an ambassador who is first alone says that he was the most important. The rest of a letter is opinion, and the historians' openings and conclusions are their own.
 - **What each demand and custom means.** A demand is judged from its words and the stage's labels, for every placing of the guests that it names, and has to agree with the rules. So does what each court is said to prize.
 - **The replies' grounds,** against the letter that they answer.
-- **All that the page draws and does.** The ledgers, the checklist, the letters and the replies are read back on every day that has them. So are the histories and the count of triumphs at the end. Dragging, touch, the keyboard, Undo, the advice, saving and a second tab are tested by example. Every screen's buttons are pressed in a tab that has fallen behind, and the afternoon's controls are tabbed through at five window sizes, to check that the focus stays in sight.
+- **That the search always has an answer,** which is compared with a slow model that tries every afternoon within a few cards.
+- **That a frugal Monday plays the cards that were drawn,** that they differ from game to game, and that the courts make the same demands as in an ordinary summit.
+- **The account's figures and its closing line,** and that only asking the chamberlain is entered as asking.
+- **All that the page draws and does.** The ledgers, the checklist, the letters and the replies are read back on every day that has them. So are the histories and the count of triumphs at the end. Dragging, touch, the keyboard, Undo, the advice, the count of cards, the marks on rewritten guests, saving, a save from before frugal summits and a second tab are tested by example. So is that nothing covers a phone's plaques, that the night's buttons stay clear of the letters in a window at least 900 wide, and that a caption keeps each court with its count. Every screen's buttons are pressed in a tab that has fallen behind, and the afternoon's controls are tabbed through at five window sizes, to check that the focus stays in sight.
 
-The scenery and the focus rings have only been looked at. The histories have been printed to a PDF, but not on paper.
+The wait for a press has only been measured, in Chromium on a desktop processor. The chamberlain usually answers within a tenth of a second, and took 0.4 s on the hardest stage that a hunt could find. To see that, run `stet profile site/src/screens/advice.tests --only hardest`.
+
+The scenery and the focus rings have only been looked at. The histories have been printed to a PDF, but not on paper, and the account has been seen only under print styles on a screen.
 
 ## The code
 
 In site/src, rules/ has the game with no page in it, prose/ turns its events into English, art/ has the drawings, and screens/ has the views. game.stet holds the state. saved/ records the layout of a saved summit.
 
-The page uses Stet's look, tabs, dialog, icons, extra/undo and extra/sortable's `dragging`. It leaves out `Sortable` itself, which inserts a row and shifts the others, because here two guests trade fixed places and a place can stand empty. The ledgers are bar charts, and not tables.
+The page uses Stet's look, tabs, dialog, icons, extra/undo, extra/data_table for the account, and extra/sortable's `dragging`. It leaves out `Sortable` itself, which inserts a row and shifts the others, because here two guests trade fixed places and a place can stand empty. The ledgers are bar charts, and not tables.
