@@ -18,6 +18,15 @@ Pick a ceremony, and drag an ambassador to another place. You can also click, ta
 - A tie is enough for a signature, even from an ambassador who was kept from everything that he counts. But only one who is first alone says that he was the most important.
 - Each morning adds a ceremony, and brings demands that last for that day: up to two on Tuesday, three on Wednesday and five on Thursday. The courts draw them from what their ambassadors wrote, or left out, so they differ from game to game. A court may also demand the best place unprompted, at any ceremony that it counts.
 
+### Gloating
+
+An ambassador who isn't below another likes to give the place of the guest who fared worst at a ceremony. From Tuesday on, he follows that up if the guest had a better place there yesterday: "Only yesterday, Karsk sat halfway to the door." This goes for both kinds of summit, and for those already saved.
+
+- Better means worth more by the author's customs, even if it was better than his own place. Yesterday is the afternoon whose dispatches were sent, and not a rehearsal.
+- He tells only what he saw, so there's no gloat over a ceremony that he spent with the peacocks yesterday. Nor is there over a guest who was away on either day, or over the day's new ceremony.
+- He gloats whenever he can, but only once in a letter. He takes the greatest fall by his own count, and of two that are equal, the one at the earlier ceremony.
+- The gloat comes straight after the sentence that it follows up, before any moral. It changes no other word of the letter or its margin, and no count, demand, allowance, signature or history.
+
 ### Cards and the chamberlain
 
 For each of the day's ceremonies, every guest has a card with his place or the peacocks on it. Two afternoons are as far apart as the number of cards in which they differ.
