@@ -1,16 +1,21 @@
 // A dispatch in its author's voice. What's added to its events here is only opinion.
-import ../rules/dispatch { Dispatch }
+import ../rules/dispatch { Dispatch, Event }
 import ../rules/protocol { Court, Day }
 import ../rules/ranking { Standing }
-import ./events { account }
+import ./events { account, clause }
 import ./lore { maxim }
 import ./names { court_name }
 
-// The letter's paragraphs of news. He draws a moral from the last place that he mentions.
-pub fn news(dispatch: Dispatch, day: Day) -> List<Text> {
+// The letter's paragraphs of news. He draws a moral from the last place that he mentions. `gloat`
+// is the place that a rival had yesterday.
+pub fn news(dispatch: Dispatch, day: Day, gloat: Event? = none) -> List<Text> {
   last_told = dispatch.events.last_where(event => event.place is not none)?.ceremony
   day.ceremonies().filter_map(ceremony => {
-    facts = try account(dispatch, ceremony, "I")
+    var facts = try account(dispatch, ceremony, "I")
+    if gloat is some(past) and past.ceremony == ceremony {
+      facts.add(" Only yesterday, {clause(past)}.")
+    }
+
     if ceremony == last_told and maxim(dispatch.author, ceremony) is some(moral) {
       "{facts} {moral}"
     } else {

@@ -1,5 +1,6 @@
+import ../rules/gloat { greatest_fall }
 import ../rules/samples { agreeable_afternoon, careless_afternoon }
-import ./reader { courts_named, is_eyewitness_truth, read_account }
+import ./reader { courts_named, cut_gloat, is_eyewitness_truth, read_account }
 
 test "a letter tells its dispatch's events and no others, absences included" (day: Day, seed: Int) {
   for plan in [careless_afternoon(day, seed), agreeable_afternoon(day, seed)] {
@@ -9,6 +10,22 @@ test "a letter tells its dispatch's events and no others, absences included" (da
       expect told.all(event => is_eyewitness_truth(plan, author, event))
       expect told.size == dispatch.events.size and dispatch.events.all(event => told.has(event))
     }
+  }
+}
+
+test "a gloat is true of yesterday, and changes no other word of the news" (
+  seed: Int,
+  other_seed: Int,
+) {
+  night = each(0..3)
+  yesterday = agreeable_afternoon(Day.all[night], seed)
+  today = agreeable_afternoon(Day.all[night + 1], other_seed)
+  for author in Court.all {
+    (dispatch, gloat) = (Dispatch(today, author), greatest_fall(yesterday, today, author))
+    (rest, past) = cut_gloat(news(dispatch, today.day, gloat).join("\n"))
+    expect rest == news(dispatch, today.day).join("\n") and not rest.contains("yesterday")
+    expect past == gloat
+    if past is some(event) { expect is_eyewitness_truth(yesterday, author, event) }
   }
 }
 

@@ -85,6 +85,23 @@ pub fn read_account(words: Str, author: Court, subject: Str) -> List<Event> {
   events
 }
 
+// Takes a letter's first gloat out of its news. Returns the rest, and what's said of yesterday.
+pub fn cut_gloat(words: Str) -> (Text, Event?) {
+  (before, some(rest)) = words.cut_text(" Only yesterday, ") else return (words, none)
+  (clause, some(after)) = rest.cut('.') else panic("an unfinished gloat: {words}")
+  past = read_clause(clause)
+
+  // It has to follow up the sentence just before it.
+  sentence = before.split('.').list().reversed()[1]
+  (_, some(others)) = sentence.cut_text(", while ") else panic("follows nothing up: {words}")
+  present = read_clause(others.cut_text(" and ").0)
+  if (present.ceremony, present.guest) != (past.ceremony, past.guest) {
+    panic("follows up something else: {words}")
+  }
+
+  (before + after, past)
+}
+
 fn read_sentence(sentence: Str, author: Court, subject: Str) -> List<Event> {
   if sentence.strip_suffix(", {subject} alone was shown the peacocks") is some(opening) {
     occasion = opening.strip_prefix("During ") else panic("no occasion: {sentence}")

@@ -3,11 +3,12 @@ import ../game
 import ../prose/events { clause }
 import ../prose/letters { conclusion, news, preamble, salutation }
 import ../prose/names { ambassador, business, day_name }
-import ../rules/demands { Demand }
 import ../rules/dispatch { Dispatch, left_unsaid }
+import ../rules/gloat { gloat }
 import ../rules/plan { Plan }
 import ../rules/protocol { Court }
 import ../rules/ranking { puts_everyone_first, slights_nobody }
+import ../rules/summit { Summit }
 import ./ledger { Nameplate }
 import ./stationery { Choices, Headline, Letter, Mailbag }
 
@@ -31,7 +32,7 @@ pub view Night() {
   </Headline>
   <Mailbag>
     for author in Court.all {
-      <DispatchLetter plan={game.plan} author={author} demands={game.summit.agenda.demands}/>
+      <DispatchLetter summit={game.summit} author={author}/>
     }
   </Mailbag>
   <Choices>
@@ -46,7 +47,8 @@ pub view Night() {
   </Choices>
 }
 
-view DispatchLetter(plan: Plan, author: Court, demands: [Demand]) {
+view DispatchLetter(summit: Summit, author: Court) {
+  plan = summit.plan
   dispatch = Dispatch(plan, author)
   omissions = left_unsaid(plan, author).map(clause)
 
@@ -54,10 +56,12 @@ view DispatchLetter(plan: Plan, author: Court, demands: [Demand]) {
     <Nameplate court={author} standing={dispatch.standing}/>
     <p><em>{salutation(author)}</em></p>
     <p>{preamble(author, plan.day)}</p>
-    for paragraph in news(dispatch, plan.day) { <p class="news">{paragraph}</p> }
+    for paragraph in news(dispatch, plan.day, gloat(summit, author)) {
+      <p class="news">{paragraph}</p>
+    }
     <p class="conclusion"><strong>{conclusion(author, dispatch.standing)}</strong></p>
     <p class="signature">{ambassador(author)}</p>
-    if demands.first_where(made => made.court == author) is some(demand) {
+    if summit.agenda.demands.first_where(made => made.court == author) is some(demand) {
       <p class="postscript">
         if demand.is_met(plan) {
           "P.S. Your demand was met."

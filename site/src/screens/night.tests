@@ -1,5 +1,5 @@
 import test_tabs { css }
-import ../prose/reader { is_eyewitness_truth, read_account, read_clause }
+import ../prose/reader { cut_gloat, is_eyewitness_truth, read_account, read_clause }
 import ../rules/dispatch { Event }
 import ../rules/ranking { standing }
 import ../rules/samples { Staging, summit_staged }
@@ -67,8 +67,10 @@ test "on any night, each letter, its margin and its postscript are true of the a
   (tab, plan) = (open_summit(summit), summit.plan)
   for author in Court.all {
     letter = "#letter-{author.name}"
-    told = read_account(tab.texts(css("{letter} .news")).join(" "), author, "I")
+    (words, past) = cut_gloat(tab.texts(css("{letter} .news")).join(" "))
+    told = read_account(words, author, "I")
     expect Set.of(told) == Set.of(Dispatch(plan, author).events)
+    expect past == gloat(summit, author)
 
     omitted = tab.texts(css("{letter} .margin")).flat_map(read_margin)
     expect omitted == left_unsaid(plan, author)
