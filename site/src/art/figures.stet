@@ -20,7 +20,7 @@ pub view Figure(court: Court, standing: Standing = :first, is_bust: Bool = false
 }
 
 view Face(standing: Standing) {
-  <ellipse class="skin" cx="60" cy="78" rx="20" ry="22"/>
+  <ellipse class="skin face" cx="60" cy="78" rx="20" ry="22"/>
   <path d="M46 85h1M73 85h1" stroke="#d9534a" stroke-width="8" opacity="0.3"/>
   match standing {
     :first => {

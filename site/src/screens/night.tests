@@ -125,3 +125,23 @@ test "in a wide window, the buttons are in sight and clear of the letters, howev
     tab.scroll_by(css(".choices"), 0.0, 300.0)
   }
 }
+
+test "the heading and the letters share a center" {
+  set_time_limit(2m)
+  var summit = summit_staged(1, :agreeable)
+  summit.hold_ceremonies()
+  tab = open_summit(summit)
+  tab.set_reduced_motion(true)
+  for width in [390, 899, 900, 1024, 1280, 1920] {
+    tab.resize(width, 800)
+    heading = tab.bounding_box(css("h1"))
+    var left = F64(width), right = 0.0
+    for letter in tab.bounding_boxes(css("article")) {
+      left = min(left, letter.x)
+      right = max(right, letter.x + letter.width)
+    }
+
+    // The letters lie a little askew.
+    expect ((left + right) / 2.0 - (heading.x + heading.width / 2.0)).abs() < 2.0
+  }
+}

@@ -13,7 +13,7 @@ pub view Purse(budget: Budget, plan: Plan, on.put_back) {
       <strong>"{spent} of {card_count(budget.allowance())}"</strong>
       <span class="gloss">" rewritten"</span>
     </p>
-    <button class="ghost small" disabled={spent == 0} on.click={on.put_back()}>
+    <button class="small" disabled={spent == 0} on.click={on.put_back()}>
       "Put the morning’s cards back"
     </button>
   </div>

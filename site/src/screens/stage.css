@@ -54,9 +54,9 @@
 
 .sash { bottom: -1cqw; padding: 0.15em 0.5em; border-radius: 1em; background: var(--court-ink); color: white; font-size: 1.5cqw }
 
-/* A rewritten guest has his morning's card over his head. */
+/* A rewritten guest wears his morning's card between his face and his sash, clear of the props. */
 .old-card {
-  bottom: 97%;
+  bottom: 1.8cqw;
   width: 98%;
   padding: 0.3cqw 0;
   border: 1px dashed var(--ink);
@@ -73,8 +73,13 @@
 @container (max-width: 560px) {
   /* A plaque may take two lines here, so the guests stand back from it. */
   .actor { bottom: max(11%, 1.45rem) }
-  .sash { bottom: 2cqw; font-size: 0.58rem }
+  .sash { bottom: 0; font-size: 0.58rem }
   .plaque { bottom: 0; line-height: 0.9 }
+
+  /* There's room for only two lines under his chin. */
+  .old-card { bottom: 0.8rem; width: 102%; padding: 0; font-size: 0.58rem; font-weight: 400; line-height: 0.95 }
+  .old-card small { display: inline }
+  .old-card :global(svg) { display: none }
 }
 
 @media (hover: hover) {

@@ -1,5 +1,7 @@
+import json
 import test_tabs { css }
 import ../rules/samples { agenda_of, costly_thursday, summit_staged }
+import ../rules/summit { Summit }
 import ../steps { begin, ledger, open_frugal, open_summit, show, spot_names, swap }
 
 with test_tabs
@@ -105,6 +107,35 @@ test "just the rewritten guests are marked, each with what his card said that mo
   expect tab.count(css(".old-card")) == 2 and tab.count(css("#actor-lull .old-card")) == 0
   show(tab, "Gate")
   expect tab.count(css(".old-card")) == 0
+}
+
+test "a mark covers no prop, face, sash or plaque, at any ceremony" {
+  set_time_limit(2m)
+  (morning, demands) = costly_thursday()
+  tab = open_frugal(morning, agenda_of(:thursday, demands))
+  var summit = json.decode<Summit>(tab.stored(:local, "summit") else panic("nothing is saved"))
+
+  // Everyone moves along one place, so that all five are marked.
+  var lineups = copy morning.lineups
+  for at, cards in morning.lineups {
+    for guest in Court.all {
+      lineups[at].apply(:to_place(guest, (cards.place_kept_for(guest) + 1) % 5))
+    }
+  }
+
+  summit.arrange(lineups)
+  tab.store(:local, "summit", json.encode(summit))
+  tab.set_reduced_motion(true)
+  tab.resize(each(320, 390, 600, 1024, 1280), 800)
+  for ceremony in ["Gate", "Bows", "Fire", "Gifts", "Toasts", "Portrait"] {
+    show(tab, ceremony)
+    marks = tab.bounding_boxes(css(".old-card"))
+    expect marks.size == 5
+    for part in [".prop", ".actor .face", ".sash", ".plaque"] {
+      boxes = tab.bounding_boxes(css(part))
+      expect boxes.size >= 5 and not boxes.any(box => marks.any(mark => mark.overlaps(box)))
+    }
+  }
 }
 
 test "nobody is marked in an ordinary summit" {
