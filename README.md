@@ -64,6 +64,8 @@ These hold for every way of staging the ceremonies.
 | His ranking lists all five in the order of his count, and he calls himself first, level or below just when his count says so. | ranking.stet |
 | Every event in a dispatch happened, and its author was there, unless it's his own absence. If he's content, he gives another guest's place only when it was worse than his own. | dispatch.stet |
 | The margin lists those who did best at a ceremony where the author didn't, and leaves out just those whom he mentions there himself. | dispatch.stet |
+| An ambassador has at most one gloat a night, and none on Monday or when he's below another. It gives the place that a guest really had on the afternoon that was sent the day before, at a ceremony that the author attended on both days. | gloat.stet, summit.stet |
+| Of the other guests whose places his dispatch gives, he gloats whenever he saw one fall by his own count. He takes the greatest fall, and a tie goes to the earlier ceremony. | gloat.stet |
 | The treaty is signed only on Thursday, with that day's demands met, and only if nobody counted himself below another on any of the four days. Those are the afternoons that the player staged, and their record is never rewritten. | summit.stet |
 | Nothing changes a signed summit, short of starting over. | summit.stet |
 | Sending the night's dispatches moves the summit on if nobody is slighted and the demands are met, and otherwise changes nothing. | summit.stet |
@@ -88,19 +90,20 @@ The proofs stop at the rules' values, and say nothing of the words or the drawin
 ### Only tested
 
 - **The other customs,** against afternoons worked out by hand.
-- **What a dispatch chooses to tell.** A complaint has every ceremony at which the rival did better, and a boast has every one that its author won or missed.
+- **What a dispatch chooses to tell.** A complaint has every ceremony at which the rival did better, and a boast has every one that its author won or missed. That a boast names the guest who fared worst is tested by example.
 - **That the courts make as many demands as they may,** and that these differ from game to game.
 - **The letters, their margins, the histories and the daybook.** A reader with its own phrase book, prose/reader.tests, turns them back into events for many afternoons, and fails at a statement of fact that it can't follow. All fifteen conclusions are checked, so that only an ambassador who is first alone says that he was the most important. The rest of a letter is opinion, and the historians' openings and conclusions are their own.
+- **A gloat's words.** The same reader checks that it's true of yesterday and comes straight after the sentence that it follows up, and that the news is word for word the same without it. A gloat is worked out only as its letter is drawn, and is neither saved nor part of the dispatch that the courts and historians read.
 - **What each demand and custom means.** A demand is judged from its words and the stage's labels, for every placing of the guests that it names, and has to agree with the rules. So does what each court is said to prize.
 - **The replies' grounds,** against the letter that they answer.
 - **That the search always has an answer,** which is compared with a slow model that tries every afternoon within a few cards.
 - **That a frugal Monday plays the cards that were drawn,** that they differ from game to game, and that the courts make the same demands as in an ordinary summit.
 - **The account's figures and its closing line,** and that only asking the chamberlain is entered as asking.
-- **All that the page draws and does.** The ledgers, the checklist, the letters and the replies are read back on every day that has them. So are the histories and the count of triumphs at the end. Dragging, touch, the keyboard, Undo, the advice, the count of cards, the marks on rewritten guests, saving, a save from before frugal summits and a second tab are tested by example. So is that nothing covers a phone's plaques, that the night's buttons stay clear of the letters in a window at least 900 wide, and that a caption keeps each court with its count. Every screen's buttons are pressed in a tab that has fallen behind, and the afternoon's controls are tabbed through at five window sizes, to check that the focus stays in sight.
+- **All that the page draws and does.** The ledgers, the checklist, the letters and the replies are read back on every day that has them. So are the histories and the count of triumphs at the end. Dragging, touch, the keyboard, Undo, the advice, the count of cards, the marks on rewritten guests, gloats, saving, saves from before frugal summits and before gloats, and a second tab are tested by example. So is that nothing covers a phone's plaques, that a mark covers no prop, face, sash or plaque, that the night's heading and letters share a center, that the night's buttons stay clear of the letters in a window at least 900 wide, and that a caption keeps each court with its count. Every screen's buttons are pressed in a tab that has fallen behind, and the afternoon's controls are tabbed through at five window sizes, to check that the focus stays in sight.
 
 The wait for a press has only been measured, in Chromium on a desktop processor. The chamberlain usually answers within a tenth of a second, and took 0.4 s on the hardest stage that a hunt could find. To see that, run `stet profile site/src/screens/advice.tests --only hardest`.
 
-The scenery and the focus rings have only been looked at. The histories have been printed to a PDF, but not on paper, and the account has been seen only under print styles on a screen.
+The scenery, the look of the buttons and the focus rings have only been looked at. The histories have been printed to a PDF, but not on paper, and the account has been seen only under print styles on a screen.
 
 ## The code
 
