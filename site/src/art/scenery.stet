@@ -31,7 +31,9 @@ pub view Scenery(ceremony: Ceremony) {
       :portrait => <Studio/>
     }
     for place in 0..5 {
-      <g class="prop" transform="translate({place_x(place)} 142)"><Prop ceremony={ceremony} place={place}/></g>
+      <g class="prop" transform="translate({place_x(place)} 142)">
+        <Prop ceremony={ceremony} place={place}/>
+      </g>
       <ellipse
         cx={place_x(place)}
         cy="368"
