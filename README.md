@@ -53,39 +53,53 @@ The summit is saved in the browser as you go, and every tab plays the same one. 
 
 ### Proved
 
-These hold for every way of staging the ceremonies.
+These hold for every way of staging the ceremonies. They're proved of the game's own record of places, counts, events and demands. That the page shows that record truly, in its words and drawings, and that each button does what it says, is only tested. So is what it takes to meet each kind of demand.
+
+Below, a *win* is an afternoon that meets the day's demands and puts all five first alone.
 
 | Rule | Where, in site/src/rules |
 |-|-|
-| Monday has three ceremonies, each morning adds one, and only the peacocks keep a guest away. No two guests share a place, and within a ceremony a move disturbs nobody but the place's holder, or the guest who was in the garden. | plan.stet |
-| A place earns 0 to 4, and double under a court's one chief custom. Three of the chief customs are those that the brief names. | customs.stet |
+| Monday has three ceremonies, each morning adds one, and only the peacocks keep a guest away. No two guests share a place. Within a ceremony, a move disturbs only the guest who had that place, or who was with the peacocks. | plan.stet |
+| A place earns 0 to 4, and double under a court's one chief custom. Aubrenne's is the deepest bow, Lull's the last arrival, and Hrimm's the seat nearest the fire. | customs.stet |
 | An ambassador's count adds up what the places earn under his customs. It depends only on the ceremonies that he attended, and a guest who is away earns nothing. | ranking.stet |
 | His customs are fixed: he gives a place the same worth on any day, whoever has it. | ranking.stet |
 | His ranking lists all five in the order of his count, and he calls himself first, level or below just when his count says so. | ranking.stet |
-| Every event in a dispatch happened, and its author was there, unless it's his own absence. If he's content, he gives another guest's place only when it was worse than his own. | dispatch.stet |
-| The margin lists those who did best at a ceremony where the author didn't, and leaves out just those whom he mentions there himself. | dispatch.stet |
+| Every event in a dispatch happened, and its author was there, unless it's his own absence. Unless he's below another, he gives another guest's place only when it was worse than his own. | dispatch.stet |
+| Where the author was outdone at a ceremony, his letter's margin names whoever did best there, unless the letter already gives that guest's place there. | dispatch.stet |
 | An ambassador has at most one gloat a night, and none on Monday or when he's below another. It gives the place that a guest really had on the afternoon that was sent the day before, at a ceremony that the author attended on both days. | gloat.stet, summit.stet |
-| Of the other guests whose places his dispatch gives, he gloats whenever he saw one fall by his own count. He takes the greatest fall, and a tie goes to the earlier ceremony. | gloat.stet |
+| Unless he's below another, he gloats whenever his dispatch gives the place of a guest whom he saw fall, by his own count. He takes the greatest fall, and a tie goes to the earlier ceremony. | gloat.stet |
 | The treaty is signed only on Thursday, with that day's demands met, and only if nobody counted himself below another on any of the four days. Those are the afternoons that the player staged, and their record is never rewritten. | summit.stet |
 | Nothing changes a signed summit, short of starting over. | summit.stet |
 | Sending the night's dispatches moves the summit on if nobody is slighted and the demands are met, and otherwise changes nothing. | summit.stet |
 | A day's demands stay the same all day, and none would be met by repeating the afternoon that was held yesterday. | summit.stet |
-| A demand takes up what that court's own ambassador wrote of that afternoon: his absence, another's absence, or another's place. The exception is a demand for the best place, which needs only a ceremony that the court counts. | summit.stet, replies.stet |
+| A demand takes up something that the court's own ambassador wrote last night: his absence, another's absence, or another's place. The exception is a demand for the best place, which needs only a ceremony that the court counts. | summit.stet, replies.stet |
 | No court makes two demands in a day, and there are at most two on Tuesday, three on Wednesday and five on Thursday. | summit.stet, replies.stet |
-| Every day can be won, with its demands met and all five first alone. The search for such a plan isn't proved. Its answer is checked on every call, and a demand that it can't satisfy is never made. | agenda.stet |
+| Every day has a win. The search for one isn't proved, but its answer is checked on every call, and a demand is made only once a win has been found for it. | agenda.stet |
 | Two afternoons are as far apart as the number of that day's cards in which they differ. | cards.stet |
 | No afternoon of a frugal summit is held over its allowance, and any that's within it can be held. | summit.stet, account.stet |
 | A frugal day begins with no card rewritten, and neither its morning's cards nor its allowance ever changes. A summit turns frugal only at its opening, and stays so. | summit.stet |
-| A frugal day can be won within its allowance, with its demands met and all five first alone, and not with a card fewer. | summit.stet, budget.stet |
-| The cards that are drawn for a frugal Monday have nobody away, and can't be won with fewer than four. The later ceremonies keep the clerks' draft. | budget.stet |
-| The chamberlain heads for a win that's within any allowance, no such win is nearer to the stage, and he says how far it is. He offers a move just when the stage isn't such a win. Each move lowers the count that he gives next, so taking them one after another ends in one. | chamberlain.stet, summit.stet |
-| When a frugal summit gives his advice, it notes that he was asked that day, and no later step erases the note. | summit.stet |
+| A frugal day has a win within its allowance, and none with a card fewer. | summit.stet, budget.stet |
+| The cards that are drawn for a frugal Monday have nobody away, and no win takes fewer than four. The draw leaves the later days' ceremonies as the clerks drafted them. | budget.stet |
+| The chamberlain heads for a nearest win that's within any allowance, and says how many cards away it is. He offers a move unless the stage is already such a win. Each move lowers his count, so following him always ends in one. | chamberlain.stet, summit.stet |
+| When a frugal summit gives his advice, it notes that he was asked that day, and no later play in that summit erases the note. | summit.stet |
 
 The allowance and the advice both come from the search in nearest.stet and bundles.stet. It's proved never to overlook a nearer win. That the afternoon it finds is a win is checked on every call, and it would panic otherwise.
 
-Four more are proved in site/src/app.stet, for every handler on the page: the seed for a night's replies is a number that was just drawn at random, so is the seed for a frugal Monday's cards, the step that starts over is taken only after a yes, and nothing is saved except by `play` in game.stet. That `play` spares another tab's work, and that no other step forgets the summit, are only tested. These four rest on Stet's experimental model of a page.
+Three more are proved of the page itself, in site/src/app.stet. They rest on Stet's experimental model of a page.
 
-The proofs stop at the rules' values, and say nothing of the words or the drawing. They also follow a summit only as it's played. One that's read from the browser is checked then for a rightful signature, for earlier days that are in order and slight nobody, for a day that can be won, and for at most one demand per court and none on Monday. A frugal one is also checked for afternoons that were held over their allowance, and for a win within today's. A save isn't checked for where its demands or its morning's cards came from, against the day's limit on demands, or for whether its allowance is the least that would do.
+- Each day's demands, and a frugal Monday's cards, come from a newly drawn random number. That they really differ from game to game is only tested.
+- Start over acts only after you say yes. That no other button forgets the summit is only tested.
+- All saving goes through one function, `play` in game.stet. That it spares another tab's work is only tested.
+
+The proofs follow a summit as it's played, and don't say that the browser keeps it. A killed browser can lose the last moves, and with them the note that the chamberlain was asked.
+
+A save is checked as it's read, and is refused unless:
+
+- its earlier days are in order and slight nobody, and any signature was earned;
+- today has a win, and no court has two demands, or any on Monday;
+- in a frugal summit, no afternoon was held over its allowance, and today has a win within its own.
+
+So a save that's edited by hand can still have demands that no letter prompted, too many of them for the day, other morning's cards, or a larger allowance than the day needs.
 
 ### Only tested
 
