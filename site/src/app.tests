@@ -1,5 +1,5 @@
-import test_tabs { css, open_blank_tab, open_tab, wait }
-import ./steps { begin, please_everyone_on_monday, reach_tuesday }
+import test_tabs { css, open_tab, wait }
+import ./steps { begin, begin_on_phone, please_everyone_on_monday, reach_tuesday }
 
 with test_tabs
 
@@ -33,11 +33,7 @@ test "guests can be swapped by the keyboard alone" {
 }
 
 test "on a phone, taps swap the guests, and an interrupted drag doesn't" {
-  tab = open_blank_tab()
-  tab.add_touch_screen()
-  tab.resize(390, 800)
-  tab.visit("/")
-  tab.tap("Receive the ambassadors")
+  tab = begin_on_phone(390, 800)
   tab.finger_down("Early: Lull", 20.0, 80.0)
   wait(1s)
   tab.finger_move("First: Karsk", 20.0, 80.0)

@@ -1,6 +1,6 @@
 // Steps that the page's tests share.
 import json
-import test_tabs { BrowserTab, css, open_tab }
+import test_tabs { BrowserTab, css, open_blank_tab, open_tab }
 import ./prose/names { court_name }
 import ./rules/agenda { Agenda }
 import ./rules/budget { Budget }
@@ -12,6 +12,15 @@ import ./rules/summit { Summit }
 pub fn begin() -> BrowserTab {
   tab = open_tab("/")
   tab.click("Receive the ambassadors")
+  tab
+}
+
+pub fn begin_on_phone(width: Int, height: Int) -> BrowserTab {
+  tab = open_blank_tab()
+  tab.add_touch_screen()
+  tab.resize(width, height)
+  tab.visit("/")
+  tab.tap("Receive the ambassadors")
   tab
 }
 
