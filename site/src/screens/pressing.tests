@@ -1,5 +1,9 @@
 // What a mouse or a finger does on the stage, when the hand isn't quick or steady.
+import random { Rng }
 import test_tabs { BrowserTab, css, wait }
+import ../prose/names { card_name, court_name }
+import ../rules/plan { Lineup, Plan }
+import ../rules/protocol { Court, Place }
 import ../steps { begin, begin_on_phone, spot_names }
 
 with test_tabs
@@ -61,4 +65,119 @@ test "a finger that sets off upward scrolls, and neither moves nor chooses anyon
   tab.finger_up()
   expect tab.bounding_box(css("html")).y < -50.0
   expect spot_names(tab) == draft_gate and tab.count(css(".held")) == 0
+}
+
+// The stage's six spots are numbered from the left, and the last is the peacocks'.
+fn place_at(spot: Int) -> Place? { Place.of(spot) }
+
+fn guest_at(gate: Lineup, spot: Int) -> Court? {
+  Court.all.first_where(guest => gate.place_of(guest) == place_at(spot))
+}
+
+fn names_at(gate: Lineup) -> Text {
+  List
+    .filled_by(6, spot => {
+      "{card_name(:gate, place_at(spot))}: {guest_at(gate, spot).map(court_name) else "nobody"}"
+    })
+    .join(", ")
+}
+
+// What a player expects of the gate, with each earlier lineup that Undo should bring back.
+type Expected { gate: Lineup, chosen: Court? = none, earlier: List<Lineup> = [] }
+
+fn Expected.put(edit self, guest: Court, spot: Int) {
+  before = copy @gate
+  @gate.apply(
+    if place_at(spot) is some(place) { :to_place(guest, place) } else { :to_garden(guest) }
+  )
+  if @gate != before { @earlier.push(before) }
+  @chosen = none
+}
+
+fn Expected.click(edit self, spot: Int) {
+  if @chosen is some(guest) { @put(guest, spot) } else { @chosen = guest_at(@gate, spot) }
+}
+
+fn Expected.drag(edit self, from: Int, to: Int) {
+  if guest_at(@gate, from) is some(guest) { @put(guest, to) }
+}
+
+// A point on the stage: a spot, and pixels from its top left corner.
+data Aim { spot: Int, x: F64, y: F64 }
+
+// Presses at the first point, stays there for a while, goes through the others and lets go.
+fn press_along(tab: BrowserTab, is_finger: Bool, pause: Duration, path: [Aim]) {
+  for step, aim in path {
+    target = css("#spot-{aim.spot}")
+    match (is_finger, step) {
+      (true, 0) => tab.finger_down(target, aim.x, aim.y)
+      (true, _) => tab.finger_move(target, aim.x, aim.y)
+      (false, _) => tab.point_at(target, aim.x, aim.y)
+    }
+
+    if step == 0 {
+      if not is_finger { tab.pointer_down() }
+      wait(pause)
+    }
+  }
+
+  if is_finger { tab.finger_up() } else { tab.pointer_up() }
+}
+
+// In a window 390 wide, a spot is 46 pixels by 148.
+fn aim_at(spot: Int, edit rng: Rng) -> Aim { Aim { spot, x: F64(3 + rng.below(40)), y: 80.0 } }
+
+test "any press within one place is a click, any drag is one move, and a scroll is none" {
+  set_time_limit(3m)
+  is_finger = each(false, true)
+  tab = if is_finger { begin_on_phone(390, 800) } else { begin() }
+  tab.resize(390, 800)
+  var rng = random.new(each(0..2))
+  var expected = Expected { gate: Plan.draft(:monday).lineup(:gate) }
+  for _ in 0..50 {
+    start = aim_at(rng.below(6), edit rng)
+    elsewhere = aim_at((start.spot + 1 + rng.below(5)) % 6, edit rng)
+    nearby = Aim { ..aim_at(start.spot, edit rng), y: F64(78 + rng.below(5)) }
+    above = Aim { ..start, y: -40.0 }
+    pause = [0ms, 100ms, 300ms, 2s][rng.below(4)]
+    match rng.below(8) {
+      0 => {
+        press_along(tab, is_finger, pause, [start])
+        expected.click(start.spot)
+      }
+      1..=3 => {
+        press_along(tab, is_finger, pause, [start, nearby])
+        expected.click(start.spot)
+      }
+      4 => {
+        press_along(tab, is_finger, pause, [start, elsewhere])
+        expected.drag(start.spot, elsewhere.spot)
+      }
+      5 => {
+        press_along(tab, is_finger, pause, [start, elsewhere, nearby])
+        expected.drag(start.spot, start.spot)
+      }
+      6 if is_finger => {
+        press_along(tab, is_finger, 0ms, [start, above])
+        expect tab.bounding_box(css("html")).y < -50.0
+        tab.scroll_by(css("#stage"), 0.0, -200.0)
+      }
+      else => {
+        // A finger that has rested on a guest can carry him off in any direction.
+        if guest_at(expected.gate, start.spot) is none { continue }
+        press_along(tab, is_finger, 1s, [start, above, elsewhere])
+        expected.drag(start.spot, elsewhere.spot)
+      }
+    }
+
+    expect spot_names(tab) == names_at(expected.gate)
+    expect tab.texts(css(".held .sash")).first() == expected.chosen.map(court_name)
+  }
+
+  for gate in reverse expected.earlier {
+    tab.click("Undo")
+    expect spot_names(tab) == names_at(gate)
+  }
+
+  expect tab.is_disabled("Undo") and expected.earlier.size >= 5
 }
