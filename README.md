@@ -13,6 +13,8 @@ It's a web page made of HTML and SVG, written in Stet. Stet's pages are experime
 
 Pick a ceremony, and drag an ambassador to another place. You can also click, tap or press Enter on him and then on the place. The five ledgers show how each of them ranks the guests. When you're content, hold the ceremonies and read the dispatches. If they're angry, stage the day again, as often as you like.
 
+A press that stays within one place is a click there, however it slips and however long it lasts. A guest who is dragged out of his place and back is simply put down. A finger drags him at once if it sets off sideways, and in any direction after it has rested on him for a fifth of a second. Otherwise one that sets off up or down is scrolling, even where the page can go no farther, and whoever was chosen stays so.
+
 - A place earns 0 to 4 under a court's custom, and double under its chief one.
 - One guest per ceremony can be sent to see the peacocks. He earns nothing from that ceremony and counts none of it. His place stays empty, and nobody moves up. So if the last place at the gate is empty, the guest before it still earns 3, and doesn't meet a demand for "the last arrival".
 - A tie is enough for a signature, even from an ambassador who was kept from everything that he counts. But only one who is first alone says that he was the most important.
@@ -85,6 +87,11 @@ Below, a *win* is an afternoon that meets the day's demands and puts all five fi
 
 The allowance and the advice both come from the search in nearest.stet and bundles.stet. It's proved never to overlook a nearer win. That the afternoon it finds is a win is checked on every call, and it would panic otherwise.
 
+Two are proved of a press on the stage, in site/src/screens/hand.stet. That the stage passes on the browser's events truly, and that the browser scrolls when it should, is only tested.
+
+- Letting go, and the click that the browser may send after it, make at most one move between them. If the press stayed within one place, they count as a click there.
+- Once the browser takes a press over to scroll, the rest of that press moves and chooses nobody.
+
 Three more are proved of the page itself, in site/src/app.stet. They rest on Stet's experimental model of a page.
 
 - Each day's demands, and a frugal Monday's cards, come from a newly drawn random number. That they really differ from game to game is only tested.
@@ -113,6 +120,7 @@ So a save that's edited by hand can still have demands that no letter prompted, 
 - **That the search always has an answer,** which is compared with a slow model that tries every afternoon within a few cards.
 - **That a frugal Monday plays the cards that were drawn,** that they differ from game to game, and that the courts make the same demands as in an ordinary summit.
 - **The account's figures and its closing line,** and that only asking the chamberlain is entered as asking.
+- **Clicks, taps and drags,** against a model of what a player expects, for 200 presses that are drawn at random.
 - **All that the page draws and does.** The ledgers, the checklist, the letters and the replies are read back on every day that has them. So are the histories and the count of triumphs at the end. Dragging, touch, the keyboard, Undo, the advice, the count of cards, the marks on rewritten guests, gloats, saving, saves from before frugal summits and before gloats, and a second tab are tested by example. So is that nothing covers a phone's plaques, that a mark covers no prop, face, sash or plaque, that the night's heading and letters share a center, that the night's buttons stay clear of the letters in a window at least 900 wide, and that a caption keeps each court with its count. Every screen's buttons are pressed in a tab that has fallen behind, and the afternoon's controls are tabbed through at five window sizes, to check that the focus stays in sight.
 
 The wait for a press has only been measured, in Chromium on a desktop processor. The chamberlain usually answers within a tenth of a second, and took 0.4 s on the hardest stage that a hunt could find. To see that, run `stet profile site/src/screens/advice.tests --only hardest`.
@@ -123,4 +131,4 @@ The scenery, the look of the buttons and the focus rings have only been looked a
 
 In site/src, rules/ has the game with no page in it, prose/ turns its events into English, art/ has the drawings, and screens/ has the views. game.stet holds the state. saved/ records the layout of a saved summit.
 
-The page uses Stet's look, tabs, dialog, icons, extra/undo, extra/data_table for the account, and extra/sortable's `dragging`. It leaves out `Sortable` itself, which inserts a row and shifts the others, because here two guests trade fixed places and a place can stand empty. The ledgers are bar charts, and not tables.
+The page uses Stet's look, tabs, dialog, icons, extra/undo, and extra/data_table for the account. It leaves out extra/sortable, which inserts a row and shifts the others, because here two guests trade fixed places and a place can stand empty. It leaves out that package's `dragging` too, where a finger either has to rest before it drags, or drags whichever way it sets off and so can't scroll. The ledgers are bar charts, and not tables.

@@ -8,7 +8,8 @@
   user-select: none;
 }
 
-.spot { position: absolute; top: 5%; width: 12.5%; min-width: 0; height: 95%; padding: 0; border-radius: 6cqw 6cqw 0 0; translate: -50%; cursor: grab }
+/* A finger that sets off sideways is left to the page, and one that sets off up or down scrolls. */
+.spot { position: absolute; top: 5%; width: 12.5%; min-width: 0; height: 95%; padding: 0; border-radius: 6cqw 6cqw 0 0; translate: -50%; cursor: grab; touch-action: pan-y pinch-zoom }
 .choosing .spot { cursor: pointer }
 .spot.target { background: #fff5 }
 .spot[aria-pressed="true"] { background: #fff8 }

@@ -1,35 +1,21 @@
 // One ceremony, with its guests. The spots are buttons that stay put, and the figures glide over
 // them, so the keyboard's focus never jumps.
-import browser
 import icons { Icon }
 import page
-import extra/sortable/dragging { Point }
 import ../art/figures { Figure }
-import ../art/scenery { Scenery, garden_x, place_x, stage_width }
+import ../art/scenery { Scenery }
 import ../prose/names { card_name, court_name }
 import ../rules/cards { is_rewritten }
 import ../rules/customs { custom_of }
 import ../rules/plan { Move, Plan }
-import ../rules/protocol { Ceremony, Court, Place }
+import ../rules/protocol { Ceremony, Court }
 import ../rules/ranking { standing }
+import ./hand { Hand }
+import ./spot { Spot, spot_of, spots }
 
-type Spot = place(Place) | garden
+data Point { x: F64, y: F64 }
 
-const spots: [Spot; 6] = [:place(0), :place(1), :place(2), :place(3), :place(4), :garden]
-
-// How far across the stage the spot is, as a percentage.
-fn Spot.left(self) -> F64 {
-  x = if self is :place(place) { place_x(place) } else { garden_x }
-  F64(100 * x) / F64(stage_width)
-}
-
-fn Spot.label(self, ceremony: Ceremony) -> Text {
-  card_name(ceremony, if self is :place(place) { place } else { none })
-}
-
-fn spot_of(plan: Plan, ceremony: Ceremony, guest: Court) -> Spot {
-  if plan.place_of(ceremony, guest) is some(place) { :place(place) } else { :garden }
-}
+const time_to_lift = 200ms
 
 // What the guest's card said this morning, if it has been rewritten since.
 fn old_card(morning: Plan?, plan: Plan, ceremony: Ceremony, guest: Court) -> Text? {
@@ -38,12 +24,12 @@ fn old_card(morning: Plan?, plan: Plan, ceremony: Ceremony, guest: Court) -> Tex
   card_name(ceremony, cards.place_of(ceremony, guest))
 }
 
-// A point in the window, as percentages of the stage's width and height.
-fn on_stage(pointer: Point) -> Point? {
+// Where the pointer is, as percentages of the stage's width and height.
+fn on_stage(pointer: PointerEvent) -> Point? {
   stage = try page.rect("#stage")
   Point {
-    x: 100.0 * (pointer.x - stage.x) / stage.width,
-    y: 100.0 * (pointer.y - stage.y) / stage.height,
+    x: 100.0 * (pointer.client_x - stage.x) / stage.width,
+    y: 100.0 * (pointer.client_y - stage.y) / stage.height,
   }
 }
 
@@ -55,58 +41,52 @@ fn spot_nearest(point: Point) -> Spot? {
 
 // `morning` has the morning's cards, in a frugal summit.
 pub view Stage(plan: Plan, morning: Plan?, ceremony: Ceremony, on.move: Move) {
-  var frame: HTMLElement? = none
-  var held: Court? = none
-  var dragged_to: Point? = none
-  live target = if @dragged_to is some(point) { spot_nearest(point) } else { none }
-  live drag = dragging.drag<Court>(
-    on.lift: lift(value),
-    on.follow: follow(),
-    on.drop: drop(),
-    on.cancel: let_go(),
-  )
+  var hand = Hand()
+  var pointer: Point? = none
+  live held = @hand.held()
+  live carried = @hand.carried()
+  live spot_below = if @pointer is some(point) { spot_nearest(point) } else { none }
 
   // Nobody stays in hand when the scene changes under him.
   task watch_scene {
     restart on plan, ceremony
 
-    let_go()
+    @hand.let_go()
   }
 
-  fn let_go() {
-    @held = none
-    @dragged_to = none
+  task lift_by_resting {
+    run while @hand.is_finger_still()
+
+    await sleep(time_to_lift)
+    @hand.rest()
   }
 
-  fn lift(guest: Court) {
-    @held = guest
-
-    // Without this, putting him back where he was would count as a click, and pick him up again.
-    if @frame is some(frame) { @drag.capture_in(frame) }
-
-    // A quick flick may have no move but the one that lifts him.
-    follow()
+  fn follow(event: PointerEvent) {
+    if not @hand.is_pressed_by(event) { return }
+    @hand.slide(event)
+    @pointer = on_stage(event)
   }
 
-  fn follow() { @dragged_to = on_stage(@drag.pointer) }
-
-  fn drop() {
-    if @target is some(spot) { put_down(spot) }
-    let_go()
+  fn release(event: PointerEvent) {
+    if not @hand.is_pressed_by(event) { return }
+    follow(event)
+    make(@hand.release(@spot_below))
   }
 
-  fn put_down(spot: Spot) {
-    guest = @held else return
-    @held = none
-    on.move(if spot is :place(place) { :to_place(guest, place) } else { :to_garden(guest) })
+  fn abandon(event: PointerEvent) {
+    if @hand.is_pressed_by(event) { @hand.cancel() }
+  }
+
+  fn make(move: Move?) {
+    if move is some(made) { on.move(made) }
   }
 
   <div
     id="stage"
-    on.mount={@frame = element}
     class.choosing={@held is not none}
-    on.keydown.escape={let_go()}
-    on.touchmove={if @drag.is_lifted { event.prevent_default() }}
+    on.keydown.escape={@hand.let_go()}
+    on.touchmove={if @carried is not none { event.prevent_default() }}
+    on.contextmenu={if @hand.is_pressed() { event.prevent_default() }}
   >
     <Scenery ceremony={ceremony}/>
     for index, spot in spots key index {
@@ -115,7 +95,7 @@ pub view Stage(plan: Plan, morning: Plan?, ceremony: Ceremony, on.move: Move) {
       <button
         id="spot-{index}"
         class="plain spot"
-        class.target={@target == spot}
+        class.target={@carried is not none and @spot_below == spot}
         style.left="{spot.left()}%"
         aria-label="{spot.label(ceremony)}: {occupant_name}"
         aria-describedby={
@@ -126,8 +106,15 @@ pub view Stage(plan: Plan, morning: Plan?, ceremony: Ceremony, on.move: Move) {
           }
         }
         aria-pressed={occupant is not none and occupant == @held}
-        on.pointerdown={if occupant is some(guest) { @drag.begin(guest, event.handle) }}
-        on.click={if @held is none { @held = occupant } else { put_down(spot) }}
+        on.pointerdown={
+          @hand.press_on(spot, occupant, event)
+          follow(event)
+        }
+        on.pointermove={follow(event)}
+        on.pointerup={release(event)}
+        on.pointercancel={abandon(event)}
+        on.lostpointercapture={abandon(event)}
+        on.click={make(@hand.click(spot, occupant, is_by_key: event.click_count == 0))}
       >
         if @held is some(guest)
             and spot is :place(place)
@@ -138,13 +125,13 @@ pub view Stage(plan: Plan, morning: Plan?, ceremony: Ceremony, on.move: Move) {
       </button>
     }
     for guest in Court.all {
-      pointer = if @held == guest { @dragged_to } else { none }
+      dragged_to = if @carried == guest { @pointer } else { none }
       <div
         id="actor-{guest.name}"
         class="actor {guest.name}"
-        class.held={@held == guest}
-        class.dragged={pointer is not none}
-        style.left="{pointer?.x else spot_of(plan, ceremony, guest).left()}%"
+        class.held={@held == guest or @carried == guest}
+        class.dragged={dragged_to is not none}
+        style.left="{dragged_to?.x else spot_of(plan, ceremony, guest).left()}%"
         aria-hidden="true"
       >
         <Figure court={guest} standing={standing(plan, guest)}/>

@@ -1,0 +1,163 @@
+// Whom the player has in hand, and what each press on the stage comes to. A pointer's events all go
+// to the spot where it was pressed, so their positions are measured from that spot's corner.
+import ../rules/plan { Move }
+import ../rules/protocol { Court }
+import ./spot { Spot }
+
+// A press is still until it has moved this many pixels.
+const mouse_slack = 5.0
+const finger_slack = 10.0
+
+// A finger that has set off up or down lifts nobody, since the browser is about to scroll.
+type Grip = still | wandering | lifted
+
+data Press {
+  start: PointerEvent,
+  spot: Spot,
+  guest: Court?,
+  grip: Grip = :still,
+  has_left_spot: Bool = false,
+}
+
+fn Press.is_finger(self) -> Bool { @start.touch or @start.pen }
+
+pub type Hand {
+  chosen: Court? = none,
+  press: Press? = none,
+  // The browser may follow a press with a click, which mustn't count if the press already has.
+  is_click_spent: Bool = false,
+}
+  claim if @press is some(press) { @is_click_spent == (press.grip != :still) }
+
+pub fn Hand.new() -> Hand { Hand {} }
+
+// The guest who is following the pointer.
+pub fn Hand.carried(self) -> Court? {
+  press = try @press
+  if press.grip == :lifted { press.guest } else { none }
+}
+
+// The guest whom the next move would put somewhere.
+pub fn Hand.held(self) -> Court? {
+  if @chosen is none { @carried() } else { @chosen }
+}
+
+pub fn Hand.is_pressed(self) -> Bool { @press is not none }
+
+pub fn Hand.is_pressed_by(self, event: PointerEvent) -> Bool { @press?.start.id == event.id }
+
+pub fn Hand.is_finger_still(self) -> Bool {
+  @press is some(press) and press.is_finger() and press.grip == :still
+}
+
+// Only the main button counts, and only one pointer at a time.
+pub fn Hand.press_on(edit self, spot: Spot, guest: Court?, event: PointerEvent) {
+  claim @chosen == old @chosen
+
+  if event.button != 0 or (@is_pressed() and not @is_pressed_by(event)) { return }
+  @press = Press { start: event, spot, guest }
+  @is_click_spent = false
+}
+
+// A finger that stays still for a moment lifts the guest, and can then carry him in any direction.
+pub fn Hand.rest(edit self) {
+  if edit @press is some(press) and press.grip == :still {
+    press.grip = :lifted
+    @is_click_spent = true
+  }
+}
+
+pub fn Hand.slide(edit self, event: PointerEvent) {
+  // For as long as the pointer stays within its spot, it's on its way to being a click there.
+  claim if is_within_spot(event) and old @press?.has_left_spot == false {
+    @chosen == old @chosen and @press?.has_left_spot == false
+  }
+
+  edit press = @press else return
+  (across, down) = ((event.x - press.start.x).abs(), (event.y - press.start.y).abs())
+  if max(across, down) < if press.is_finger() { finger_slack } else { mouse_slack } { return }
+
+  if press.grip != :lifted {
+    press.grip = if press.is_finger() and down >= across { :wandering } else { :lifted }
+  }
+
+  @is_click_spent = true
+  if not is_within_spot(event) { press.has_left_spot = true }
+  if press.has_left_spot and press.grip == :lifted and press.guest is not none { @chosen = none }
+}
+
+fn is_within_spot(event: PointerEvent) -> Bool {
+  0.0 <= event.x <= event.width and 0.0 <= event.y <= event.height
+}
+
+// Ends the press over `target`, which is none off the stage. A still one is left to its click.
+pub fn Hand.release(edit self, target: Spot?) -> Move? {
+  // A drag moves the guest who was pressed, whoever had been chosen, and leaves nobody in hand.
+  claim if old @press is some(press) and press.grip != :still and press.has_left_spot {
+    if press.guest is some(guest) {
+      result == target.map(spot => spot.move(guest)) and @held() is none
+    } else {
+      result is none and @chosen == old @chosen
+    }
+  }
+
+  press = @press.take() else return none
+  if press.grip == :still { return none }
+  if not press.has_left_spot { return @choose(press.spot, press.guest) }
+  guest = try press.guest
+  @chosen = none
+  (try target).move(guest)
+}
+
+// The browser has taken the press over, as it does to scroll. Whoever was chosen still is.
+pub fn Hand.cancel(edit self) {
+  // Nothing that's left of the press can move or choose anyone.
+  claim every spot: Spot {
+    every guest: Court { ending(self, spot, guest, spot) == (none, none, old @chosen) }
+  }
+
+  @press = none
+  @is_click_spent = true
+}
+
+pub fn Hand.let_go(edit self) {
+  @chosen = none
+  @press = none
+}
+
+pub fn Hand.click(edit self, spot: Spot, guest: Court?, is_by_key: Bool) -> Move? {
+  if @is_pressed() { return none }
+  if replace(edit @is_click_spent, false) and not is_by_key { return none }
+  @choose(spot, guest)
+}
+
+fn Hand.choose(edit self, spot: Spot, guest: Court?) -> Move? {
+  if @chosen.take() is some(chosen) { return spot.move(chosen) }
+  @chosen = guest
+  none
+}
+
+// The moves that a release and the browser's click after it make, and whom they leave in hand.
+spec fn ending(before: Hand, spot: Spot, guest: Court?, target: Spot?) -> (Move?, Move?, Court?) {
+  var hand = before
+  released = hand.release(target)
+  clicked = hand.click(spot, guest, is_by_key: false)
+  (released, clicked, hand.held())
+}
+
+// A press makes at most one move. If it stayed within its spot, it's a click there, however it
+// slipped and however long it lasted.
+pub proof fn a_press_counts_once(hand: Hand, target: Spot?) {
+  claim if hand.press is some(press) {
+    (released, clicked, held) = ending(hand, press.spot, press.guest, target)
+    made = if released is none { clicked } else { released }
+    (released is none or clicked is none)
+      and if not press.has_left_spot {
+        if hand.chosen is some(chosen) {
+          made == press.spot.move(chosen) and held is none
+        } else {
+          made is none and held == press.guest
+        }
+      }
+  }
+}
