@@ -8,6 +8,25 @@ import { measure } from "./support/measure.mjs"
 const thursday = readFileSync(new URL("support/frugal_thursday.json", import.meta.url), "utf8")
 const faults = new Map()
 
+// Each screen is tried in these windows, which are where room is shortest and most plentiful, and in
+// a few more that are drawn for it. To draw more by hand, pass how many.
+const windows = [[360, 740], [601, 800], [961, 700], [1280, 800], [1920, 1080]]
+const draws = Number(process.argv[2] ?? 3)
+
+let seed = 1
+const between = (low, high) => low + (seed = seed * 48271 % 2147483647) % (high - low + 1)
+
+// Thursday with everyone moved along, so that all five wear a tag, and another guest sent away.
+function rotated(steps) {
+  const summit = JSON.parse(thursday)
+  for (const lineup of summit.plan.lineups) {
+    lineup.places = lineup.places.map(place => (place + steps) % 5)
+    lineup.away = [undefined, "aubrenne", undefined, "lull", undefined][steps]
+  }
+
+  return JSON.stringify(summit)
+}
+
 await withTab(process.env.SITE, async ({ send, run, load }) => {
   await send("Emulation.setEmulatedMedia", { features: [{ name: "prefers-reduced-motion", value: "reduce" }] })
 
@@ -39,19 +58,51 @@ await withTab(process.env.SITE, async ({ send, run, load }) => {
     faults.set(key, new Set(faults.get(key)).add(`${font}px/${width}`))
   }
 
-  await open(thursday)
-  await press("Toasts", "Ten minutes", "A sentence")
-  for (const [font, width, height] of [[24, 1280, 800], [24, 360, 740], [20, 1024, 768]]) {
-    await check("Thursday's toasts", font, width, height)
+  async function sweep(scene) {
+    await check(scene, 16, 320, 640)
+    const drawn = Array.from({ length: draws }, () => [between(360, 1300), 800, between(17, 24)])
+    for (const [width, height, font = 24] of [...windows, ...drawn]) {
+      const usual = await check(scene, 16, width, height)
+      for (const [index, { text, size, mayStop }] of (await check(scene, font, width, height)).entries()) {
+        const growth = size / usual[index].size
+        if (growth < 0.99) note(scene, `"${text}" has shrunk`, font, width)
+        if (font === 24 && !mayStop && growth <= 1) note(scene, `"${text}" hasn't grown`, font, width)
+      }
+    }
   }
 
   await open(null)
+  await sweep("The opening")
   await press("Receive the ambassadors", "Early", "Last")
   await press("Bows", "To the waist", "To the floor", "A nod", "An eyebrow")
-  await press("Fire", "In the draft", "By the fire")
-  await check("Monday's fire", 16, 320, 640)
-  await press("Hold the ceremonies")
-  await check("Monday night", 16, 320, 640)
+  await press("Fire", "In the draft")
+  await sweep("Monday, with a guest in hand")
+  await press("Ask the old chamberlain")
+  await sweep("The advice")
+  await press("Thank him", "Start over")
+  await sweep("Starting over")
+  await press("Cancel", "By the fire", "Hold the ceremonies")
+  await sweep("Monday night")
+  await press("Send the couriers")
+  await sweep("Tuesday morning")
+
+  await open(thursday)
+  await press("Toasts", "Ten minutes", "A sentence")
+  await sweep("Thursday's toasts")
+  await check("Thursday's toasts", 20, 1024, 768)
+  for (const steps of [1, 2, 3, 4]) {
+    await open(rotated(steps))
+    for (const ceremony of ["Gate", "Bows", "Fire", "Gifts", "Toasts", "Portrait"]) {
+      await press(ceremony)
+      await sweep(`${ceremony}, moved along by ${steps}`)
+    }
+  }
+
+  const won = JSON.parse(thursday)
+  await open(JSON.stringify({ ...won, phase: "night", plan: won.budgets[3].cheapest_win }))
+  await sweep("Thursday night")
+  await press("Sign the treaty")
+  await sweep("The ending")
 })
 
 for (const [fault, where] of faults) console.log(`${fault}, at ${[...where].join(" ")}`)

@@ -21,11 +21,12 @@ export function measure() {
   const texts = document.createTreeWalker(root, NodeFilter.SHOW_TEXT)
   while (texts.nextNode()) {
     const text = texts.currentNode, element = text.parentElement
-    if (!text.data.trim() || !element.checkVisibility() || element.closest(".sr-only, svg, .seal, thead")) continue
-    const style = getComputedStyle(element)
+    if (!text.data.trim() || element.closest(".sr-only, svg, .seal")) continue
+    const style = getComputedStyle(element), size = parseFloat(style.fontSize)
+    sizes.push({ text: text.data, size, mayStop: element.closest("[role=tab], #stage") !== null })
+    if (!element.checkVisibility()) continue
+    if (size < 9) faults.push(`"${text.data}" is too small to read`)
     pen.font = `${style.fontStyle} ${style.fontWeight} ${style.fontSize} ${style.fontFamily}`
-    const mayStop = element.closest("[role=tab], #stage") !== null
-    sizes.push({ text: text.data, size: parseFloat(style.fontSize), mayStop })
     for (const { 0: word, index } of text.data.matchAll(/\S+/g)) {
       const range = new Range()
       range.setStart(text, index)
