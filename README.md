@@ -6,7 +6,7 @@ It's a web page made of HTML and SVG, written in Stet. Stet's pages are experime
 
     stet run --watch                  # serves the page, and prints its address
     stet prove --thorough
-    stet test --thorough --scripts    # needs Chromium
+    stet test --thorough --scripts    # needs Chromium and node
     stet release                      # writes the site to site/dist
 
 ## How to play
@@ -43,6 +43,13 @@ The opening screen offers this harder game, and the choice lasts until Start ove
 - **A card counts as rewritten** while it differs from the morning's, however many moves that took. One button puts all the morning's cards back, and Undo reverses that.
 - **The allowance** is exactly the fewest rewritten cards with which the day's demands can be met and all five be first alone. You can go over it while you think, but can't then hold the ceremonies. Restaging changes neither it nor the morning's cards, and nothing carries over.
 - **The Duchess's account** closes the ending, and its printout. For each day it gives the cards rewritten, the allowance, whether all five came first, and whether the chamberlain was asked. Merely opening his advice counts, even if he has nothing to offer, and neither Undo, restaging nor reloading erases it. Four days with all five first and no advice earn a closing line of their own.
+
+### Fonts and screens
+
+Every screen fits a phone 320 wide at the usual font, and a window from 360 to 1920 wide with the browser's font set anywhere from 16 to 24 pixels. The tabs and the stage's labels stop growing where there's no room, and the rest follows the setting.
+
+- Forced colors, as in Windows' high contrast, hide the ledgers' bars, the tabs' dots and whether the star is earned.
+- On paper and with reduced motion, the treaty stands still, with Aubrenne at the top.
 
 ### Saving, and its limits
 
@@ -121,6 +128,7 @@ So a save that's edited by hand can still have demands that no letter prompted, 
 - **That a frugal Monday plays the cards that were drawn,** that they differ from game to game, and that the courts make the same demands as in an ordinary summit.
 - **The account's figures and its closing line,** and that only asking the chamberlain is entered as asking.
 - **Clicks, taps and drags,** against a model of what a player expects, for 200 presses that are drawn at random.
+- **That every label is whole and readable.** test/labels.mjs sets the font in Chromium, and measures each word of each kind of screen, in windows at the ends of that range and others drawn from it. It has been run only with Liberation Serif, and a wider typeface would have less room to spare.
 - **All that the page draws and does.** The ledgers, the checklist, the letters and the replies are read back on every day that has them. So are the histories and the count of triumphs at the end. Dragging, touch, the keyboard, Undo, the advice, the count of cards, the marks on rewritten guests, gloats, saving, saves from before frugal summits and before gloats, and a second tab are tested by example. So is that nothing covers a phone's plaques, that a mark covers no prop, face, sash or plaque, that the night's heading and letters share a center, that the night's buttons stay clear of the letters in a window at least 900 wide, and that a caption keeps each court with its count. Every screen's buttons are pressed in a tab that has fallen behind, and the afternoon's controls are tabbed through at five window sizes, to check that the focus stays in sight.
 
 The wait for a press has only been measured, in Chromium on a desktop processor. The chamberlain usually answers within a tenth of a second, and took 0.4 s on the hardest stage that a hunt could find. To see that, run `stet profile site/src/screens/advice.tests --only hardest`.
@@ -129,6 +137,6 @@ The scenery, the look of the buttons and the focus rings have only been looked a
 
 ## The code
 
-In site/src, rules/ has the game with no page in it, prose/ turns its events into English, art/ has the drawings, and screens/ has the views. game.stet holds the state. saved/ records the layout of a saved summit.
+In site/src, rules/ has the game with no page in it, prose/ turns its events into English, art/ has the drawings, and screens/ has the views. game.stet holds the state. saved/ records the layout of a saved summit, and test/ has the script that tries larger fonts.
 
 The page uses Stet's look, tabs, dialog, icons, extra/undo, and extra/data_table for the account. It leaves out extra/sortable, which inserts a row and shifts the others, because here two guests trade fixed places and a place can stand empty. It leaves out that package's `dragging` too, where a finger either has to rest before it drags, or drags whichever way it sets off and so can't scroll. The ledgers are bar charts, and not tables.

@@ -37,7 +37,7 @@ body:has(.phase-night) { background: radial-gradient(70rem 36rem at 50% 0, #3a33
 main {
   max-width: 82rem;
   margin: 0 auto;
-  padding: 0 clamp(0.6rem, 2vw, 1.5rem) 1.5rem;
+  padding: 0 clamp(9.6px, 2vw, 1.5rem) 1.5rem;
   background: none;
   color: inherit;
 }
@@ -61,12 +61,17 @@ button.primary {
   color: var(--ink);
   font-size: 1.1rem;
   font-weight: 700;
+  white-space: normal;
 }
 
 button.primary:hover { background: #f0cd6e }
 button.ghost { color: var(--paper); font-size: 1rem }
 button.ghost:hover { background: #fff2 }
 dialog { border: 1px solid var(--gold); background: var(--baize); color: var(--paper) }
+
+@media (max-width: 22rem) {
+  dialog { padding: 0.7rem }
+}
 
 /* Every drawing has the same pen. */
 .ink { stroke: var(--ink); stroke-width: 1.8; stroke-linecap: round; stroke-linejoin: round }

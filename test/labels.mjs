@@ -9,9 +9,9 @@ const thursday = readFileSync(new URL("support/frugal_thursday.json", import.met
 const faults = new Map()
 
 // Each screen is tried in these windows, which are where room is shortest and most plentiful, and in
-// a few more that are drawn for it. To draw more by hand, pass how many.
+// a few more that are drawn for it.
 const windows = [[360, 740], [601, 800], [961, 700], [1280, 800], [1920, 1080]]
-const draws = Number(process.argv[2] ?? 3)
+const draws = 3
 
 let seed = 1
 const between = (low, high) => low + (seed = seed * 48271 % 2147483647) % (high - low + 1)
@@ -42,12 +42,17 @@ await withTab(process.env.SITE, async ({ send, run, load }) => {
   async function open(saved) {
     await run(saved => saved ? localStorage.setItem("summit", saved) : localStorage.clear(), saved)
     await load()
+
+    // A scrollbar that came and went with the font would change the room that's being compared.
+    await run(() => document.documentElement.style.overflowY = "scroll")
   }
 
-  async function check(scene, font, width, height) {
+  // The narrowest screen is a phone's. The others lose some of their width to a scrollbar.
+  const resize = (width, height) =>
+    send("Emulation.setDeviceMetricsOverride", { width, height, deviceScaleFactor: 1, mobile: width === 320 })
+
+  async function check(scene, font, width) {
     await send("Page.setFontSizes", { fontSizes: { standard: font } })
-    await send("Emulation.setDeviceMetricsOverride", { width, height, deviceScaleFactor: 1, mobile: false })
-    await send("Emulation.setScrollbarsHidden", { hidden: width < 600 })
     const found = await run(measure)
     for (const fault of found.faults) note(scene, fault, font, width)
     return found.sizes
@@ -59,11 +64,13 @@ await withTab(process.env.SITE, async ({ send, run, load }) => {
   }
 
   async function sweep(scene) {
-    await check(scene, 16, 320, 640)
+    await resize(320, 640)
+    await check(scene, 16, 320)
     const drawn = Array.from({ length: draws }, () => [between(360, 1300), 800, between(17, 24)])
     for (const [width, height, font = 24] of [...windows, ...drawn]) {
-      const usual = await check(scene, 16, width, height)
-      for (const [index, { text, size, mayStop }] of (await check(scene, font, width, height)).entries()) {
+      await resize(width, height)
+      const usual = await check(scene, 16, width)
+      for (const [index, { text, size, mayStop }] of (await check(scene, font, width)).entries()) {
         const growth = size / usual[index].size
         if (growth < 0.99) note(scene, `"${text}" has shrunk`, font, width)
         if (font === 24 && !mayStop && growth <= 1) note(scene, `"${text}" hasn't grown`, font, width)
@@ -89,7 +96,8 @@ await withTab(process.env.SITE, async ({ send, run, load }) => {
   await open(thursday)
   await press("Toasts", "Ten minutes", "A sentence")
   await sweep("Thursday's toasts")
-  await check("Thursday's toasts", 20, 1024, 768)
+  await resize(1024, 768)
+  await check("Thursday's toasts", 20, 1024)
   for (const steps of [1, 2, 3, 4]) {
     await open(rotated(steps))
     for (const ceremony of ["Gate", "Bows", "Fire", "Gifts", "Toasts", "Portrait"]) {

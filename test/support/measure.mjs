@@ -49,12 +49,17 @@ export function measure() {
       if (!isWithin(it, box(frame))) faults.push(`"${it.word}" leaves ${name(frame)}`)
     }
 
+    const isFloating = word => word.element.closest(".choices") !== null
+    const neighbor = words.find(other => other.element !== it.element && overlaps(it, other) && isFloating(it) === isFloating(other))
+    if (neighbor) faults.push(`"${it.word}" runs over "${neighbor.word}"`)
+
     for (const { element, edges } of covers) {
+      if (!overlaps(it, edges) || element.contains(it.element)) continue
+
       // A guest wears his labels, and the night's buttons float over the letters on purpose.
-      const isMeant = element.matches(".figure") ? !it.element.matches(".plaque") : element.closest(".choices")
-      if (overlaps(it, edges) && !element.contains(it.element) && !isMeant) {
-        faults.push(`"${it.word}" is covered by ${element.matches(".figure") ? "a guest" : name(element)}`)
-      }
+      const isGuest = element.matches(".figure")
+      if (isGuest ? !it.element.matches(".plaque") : element.closest(".choices")) continue
+      faults.push(`"${it.word}" is covered by ${isGuest ? "a guest" : name(element)}`)
     }
   }
 

@@ -1,4 +1,5 @@
-.desk { display: grid; grid-template-columns: minmax(0, 1fr) 23rem; gap: 0.9rem 1.4rem }
+/* A larger font widens the orders only so far, or it would shrink the stage and its labels. */
+.desk { display: grid; grid-template-columns: minmax(0, 1fr) min(23rem, max(368px, 32vw)); gap: 0.9rem 22px }
 .orders { display: flex; flex-direction: column; gap: 0.55rem }
 h1 { font-size: 1.65rem; line-height: 1.3 }
 .brief { min-height: 2.4em; color: var(--gold); font-style: italic; line-height: 1.2 }
@@ -19,8 +20,10 @@ h1 { font-size: 1.65rem; line-height: 1.3 }
 .theater :global([role="tabpanel"]) { margin: 0; padding: 0 }
 
 .theater :global([role="tab"]) {
+  container-type: inline-size;
   flex: 1;
   justify-content: center;
+  gap: 0;
   min-width: 0;
   height: 2.3rem;
   padding: 0;
@@ -40,7 +43,11 @@ h1 { font-size: 1.65rem; line-height: 1.3 }
   outline-offset: -6px; /* At the tab's edge, a dark ring would be lost against the page. */
 }
 
-.share { min-width: 1.4em; margin-inline: 0.35em; border-radius: 2px; background: var(--paper); color: var(--ink); font-size: 0.85em; font-weight: 700; line-height: 1.25 }
+/* A tab's words grow with the browser's font only while the tab has room for them. */
+.name { font-size: min(1em, var(--largest, 28cqw)) }
+.frugal { --largest: 18cqw }
+
+.share { min-width: 1.4em; margin-inline: 0.75em 0.1em; border-radius: 2px; background: var(--paper); color: var(--ink); font-size: calc(0.85 * min(1em, var(--largest))); font-weight: 700; line-height: 1.25 }
 
 /* A dot marks each ceremony in which a demand is still unmet. */
 .wanting { position: relative }
@@ -54,12 +61,15 @@ h1 { font-size: 1.65rem; line-height: 1.3 }
 @media (max-width: 960px) and (orientation: portrait) {
   .theater { position: sticky; top: 0; z-index: 5; background: var(--baize); box-shadow: 0 6px 10px #0006 }
 
-  /* A control that gets the focus comes out from under the stage, which is 42% as high as it's wide. */
+  /* A control that gets the focus comes out from under the stage, which is 42% as high as it's wide.
+     The count of cards may take two lines. */
   .orders :focus-visible { scroll-margin-top: calc(42vw + 3rem) }
-  .frugal .orders :focus-visible { scroll-margin-top: calc(42vw + 5.6rem) }
+  .frugal .orders :focus-visible { scroll-margin-top: calc(42vw + 7.6rem) }
 }
 
 /* Six tabs on a phone have no room for their shares beside their names. */
 @media (max-width: 600px) {
+  .frugal { --largest: 28cqw }
   .frugal .theater :global([role="tab"]) { flex-direction: column; gap: 1px; line-height: 1.1 }
+  .share { margin: 0 }
 }

@@ -28,7 +28,7 @@ pub view Afternoon() {
           is_wanting = game.summit.agenda.demands.any(
             demand => demand.ceremony == item and not demand.is_met(game.plan)
           )
-          <span class.wanting={is_wanting}>{capitalized(item.name)}</span>
+          <span class="name" class.wanting={is_wanting}>{capitalized(item.name)}</span>
           if budget is some(today) {
             <span class="sr-only">", cards rewritten: "</span>
             <span class="share">"{cards_apart_at(today.morning, game.plan, item)}"</span>

@@ -5,7 +5,7 @@ li.eyebrow { color: var(--mist) }
 li[aria-current="true"] { border-bottom: 2px solid; color: var(--gold); font-weight: 700 }
 button { justify-self: end }
 
-@media print, (max-width: 860px) {
+@media print, (max-width: 53.75rem) {
   header { grid-template-columns: 1fr auto }
   ol { display: none }
 }

@@ -4,8 +4,8 @@ footer { display: grid; grid-template-columns: 1fr 1fr; gap: 1.4rem; max-width: 
 section { align-content: space-between; padding: 0.8rem 1rem }
 #frugal { border-radius: 4px; background: #0004; color: var(--mist); line-height: 1.25 }
 #frugal strong { color: var(--gold) }
-#frugal button { height: auto; padding: 0.6rem 1.5rem; border: 1px solid var(--gold); font-size: 1.1rem }
-h1 { font-size: clamp(2.3rem, 6vw, 4.2rem); line-height: 1 }
+#frugal button { height: auto; padding: 0.6rem 1.5rem; border: 1px solid var(--gold); font-size: 1.1rem; white-space: normal }
+h1 { font-size: clamp(2.3rem, 6vw + 1rem - 16px, 4.2rem); line-height: 1 }
 
 .cast { display: grid; grid-template-columns: repeat(5, 1fr); gap: 0.9rem; max-width: 70rem; margin: 1.4rem auto }
 li { display: grid; grid-template-rows: auto 1fr; text-align: center }
@@ -24,9 +24,9 @@ h2 small { display: block; color: var(--faded); font-size: 0.85rem; font-weight:
 .prize { margin: 0.25rem 0 }
 q { display: block; color: var(--faded); font-size: 0.92rem; font-style: italic; line-height: 1.25 }
 
-@media (max-width: 760px) {
+@media (max-width: 47.5rem) {
   .cast, footer { grid-template-columns: 1fr; gap: 0.6rem }
-  li { grid-template: auto / 6rem 1fr; text-align: left }
+  li { grid-template: auto / min(6rem, 28%) 1fr; text-align: left }
   .niche { display: grid; align-items: end; padding: 0.4rem 0.6rem 0; border: 0; border-radius: 3px 0 0 3px }
   .paper { border-top: 0; border-radius: 0 3px 3px 0 }
 }

@@ -1,5 +1,10 @@
 /* Sizes are in hundredths of the stage's width, so that everything scales with the backdrop. */
 #stage {
+  /* The labels follow the browser's font only while there's room. At the usual font, --roomy is 1cqw
+     and is for a wide stage, and --tight is 1rem and is for a narrow one. */
+  --roomy: clamp(1cqw, 1cqw + (1rem - 16px) / 2, 1.14cqw);
+  --tight: clamp(min(16px, 5.2cqw), 1rem, 4.5cqw);
+
   position: relative;
   container-type: inline-size;
   overflow: clip;
@@ -20,12 +25,13 @@
 .plaque {
   bottom: 0.5cqw;
   width: 94%;
-  padding: 0.4cqw 0;
+  min-width: min-content;
+  padding: calc(1.3cqw - 0.9 * var(--roomy)) 0;
   border: 1px solid var(--ink);
   border-radius: 2px;
   background: var(--paper);
   color: var(--ink);
-  font-size: max(1.8cqw, 0.6rem);
+  font-size: calc(1.8 * var(--roomy));
   white-space: normal;
 }
 
@@ -37,7 +43,7 @@
   border-radius: 1em;
   background: var(--court-ink);
   color: white;
-  font-size: max(2cqw, 0.7rem);
+  font-size: max(2 * var(--roomy), 0.7 * var(--tight));
   font-weight: 700;
 }
 
@@ -53,7 +59,7 @@
 .actor.held { z-index: 2; filter: drop-shadow(0 0.8cqw 0.5cqw #0007); transform: translateY(-5%) rotate(-3deg) }
 .actor.dragged { transition: transform 0.15s }
 
-.sash { bottom: -1cqw; padding: 0.15em 0.5em; border-radius: 1em; background: var(--court-ink); color: white; font-size: 1.5cqw }
+.sash { bottom: -1cqw; padding: 0.15em 0.5em; border-radius: 1em; background: var(--court-ink); color: white; font-size: max(1.5 * var(--roomy), 9.3px) }
 
 /* A rewritten guest wears his morning's card between his face and his sash, clear of the props. */
 .old-card {
@@ -65,20 +71,22 @@
   background: white;
   box-shadow: 0 0 0 1px white, 0 2px 4px #0008;
   color: var(--ink);
-  font-size: max(1.7cqw, 0.6rem);
+  font-size: calc(1.7 * var(--roomy));
   font-weight: 700;
 }
 
 .old-card small { display: flex; align-items: center; justify-content: center; gap: 0.25em; color: inherit; font-size: 1em; font-style: italic; font-weight: 400 }
 
-@container (max-width: 560px) {
+@container (max-width: max(560px, 29rem)) {
   /* A plaque may take two lines here, so the guests stand back from it. */
-  .actor { bottom: max(11%, 1.45rem) }
-  .sash { bottom: 0; font-size: 0.58rem }
-  .plaque { bottom: 0; line-height: 0.9 }
+  .actor { bottom: max(11%, 1.45 * var(--tight)) }
+  .plaque { bottom: 0; width: 98%; font-size: max(1.8cqw, 0.6 * var(--tight)); line-height: 0.9 }
+
+  /* The longest name is 4em wide, and has to keep within its place. */
+  .sash { bottom: 0; padding-inline: min(0.5em, 6.2cqw - 2em); font-size: calc(0.58 * var(--tight)) }
 
   /* There's room for only two lines under his chin. */
-  .old-card { bottom: 0.8rem; width: 102%; padding: 0; font-size: 0.58rem; font-weight: 400; line-height: 0.95 }
+  .old-card { bottom: calc(0.8 * var(--tight)); width: max(102%, 4.12em); padding: 0; font-size: calc(0.58 * var(--tight)); font-weight: 400; line-height: 0.95 }
   .old-card small { display: inline }
   .old-card :global(svg) { display: none }
 }

@@ -7,12 +7,19 @@ h1 { font-size: clamp(1.8rem, 4vw, 2.6rem); line-height: 1.1 }
   position: sticky;
   bottom: 0.6rem;
   display: flex;
+  flex-wrap: wrap;
   align-items: center;
   width: fit-content;
   margin: 1.8rem 0 0 auto;
   border-radius: 4px;
   background: #14121c;
   box-shadow: 0 2px 12px #0009;
+}
+
+.choices :global(button) { flex-grow: 1 }
+
+@media (max-width: 350px) {
+  .choices :global(button) { padding-inline: 0.6rem }
 }
 
 article {
