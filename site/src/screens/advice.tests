@@ -1,8 +1,9 @@
-import test_tabs { css, open_tab }
+import test_tabs { BrowserTab, css, open_tab }
 import ../rules/protocol { Ceremony }
-import ../rules/samples { hardest_thursday, summit_staged }
+import ../rules/samples { agenda_of, costly_thursday, hardest_thursday, summit_staged }
 import ../steps {
-  begin, follow_advice, open_saved, open_summit, please_everyone_on_monday, spot_names, swap,
+  begin, follow_advice, open_frugal, open_saved, open_summit, please_everyone_on_monday, spot_names,
+  swap,
 }
 
 with test_tabs
@@ -87,4 +88,40 @@ test "he answers on the hardest stage that's known" {
   tab = open_saved("afternoon", stage, agenda)
   tab.click("Ask the old chamberlain")
   expect tab.has_text(css(".remark"), "is 16 cards away")
+}
+
+fn monday_or_frugal_thursday(is_thursday: Bool) -> BrowserTab {
+  if not is_thursday { return begin() }
+  (morning, demands) = costly_thursday()
+  open_frugal(morning, agenda_of(:thursday, demands))
+}
+
+// The browser scrolls by whole pixels, so a fraction of one may be cut off.
+fn is_in_sight(tab: BrowserTab, selector: Str, window_height: Int) -> Bool {
+  box = tab.bounding_box(css(selector))
+  box.y > -1.0 and box.y + box.height < F64(window_height) + 1.0
+}
+
+fn scrolled(tab: BrowserTab) -> F64 { -tab.bounding_box(css("html")).y }
+
+test "on a phone held sideways, his move is made in sight, with its ceremony and the focus" {
+  tab = monday_or_frugal_thursday(each(false, true))
+  tab.resize(844, 390)
+  tab.click("Ask the old chamberlain")
+  [guest, _, place] = tab.texts(css("dialog dd")) else panic("a move has three parts")
+  expect not is_in_sight(tab, "#stage", 390)
+  tab.click("Arrange it so")
+  expect ["#stage", "[aria-selected=true]", ":focus"].all(part => is_in_sight(tab, part, 390))
+  expect tab.is_focused("{place}: {guest}")
+}
+
+test "where the stage is in sight already, his move neither scrolls nor takes the focus" {
+  tab = monday_or_frugal_thursday(each(false, true))
+  (width, height) = [(1280, 800), (390, 800)][each(0..2)]
+  tab.resize(width, height)
+  tab.scroll_by(css("#stage"), 0.0, if width == 390 { 200.0 } else { 0.0 })
+  tab.click("Ask the old chamberlain")
+  before = scrolled(tab)
+  tab.click("Arrange it so")
+  expect scrolled(tab) == before and tab.is_focused("Ask the old chamberlain")
 }
