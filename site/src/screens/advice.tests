@@ -1,3 +1,4 @@
+import random
 import test_tabs { BrowserTab, css, open_tab }
 import ../rules/protocol { Ceremony }
 import ../rules/samples { agenda_of, costly_thursday, hardest_thursday, summit_staged }
@@ -124,4 +125,27 @@ test "where the stage is in sight already, his move neither scrolls nor takes th
   before = scrolled(tab)
   tab.click("Arrange it so")
   expect scrolled(tab) == before and tab.is_focused("Ask the old chamberlain")
+}
+
+test "in any window, his move leaves the stage and the focus in sight, and scrolls only if it must" {
+  set_time_limit(2m)
+  tab = monday_or_frugal_thursday(each(false, true))
+  tab.set_reduced_motion(true)
+  var rng = random.new(1)
+  for _ in 0..16 {
+    (width, height) = (320 + rng.below(1100), [320, 360, 430, 600, 800][rng.below(5)])
+    tab.resize(width, height)
+
+    // The wheel may have taken the page anywhere since the keyboard reached him.
+    tab.focus("Ask the old chamberlain")
+    tab.scroll_by(css("main"), 0.0, F64(rng.below(800) - 400))
+    tab.press("enter")
+    (before, was_in_sight) = (scrolled(tab), is_in_sight(tab, "#stage", height))
+    tab.press_in("Arrange it so", "enter")
+    expect is_in_sight(tab, "#stage", height) and is_in_sight(tab, ":focus", height)
+    expect tab.count(css(".theater :focus")) == 1
+      or not tab.bounding_box(css(":focus")).overlaps(tab.bounding_box(css(".theater")))
+    expect scrolled(tab) == before or not was_in_sight
+    tab.press_in("Undo", "enter")
+  }
 }
