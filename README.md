@@ -33,7 +33,7 @@ An ambassador who isn't below another likes to give the place of the guest who f
 
 For each of the day's ceremonies, every guest has a card with his place or the peacocks on it. Two afternoons are as far apart as the number of cards in which they differ.
 
-If you're stuck, ask the old chamberlain. Of the afternoons that meet the demands, put all five first alone and keep within any allowance, he heads for one that's nearest to the stage as it stands. He says how many cards away that is, and names one move that brings it at least a card nearer. "Arrange it so" makes the move and shows its ceremony, and Undo takes it back. If the stage is already there, he says so and offers nothing.
+If you're stuck, ask the old chamberlain. Of the afternoons that meet the demands, put all five first alone and keep within any allowance, he heads for one that's nearest to the stage as it stands. He says how many cards away that is, and names one move that brings it at least a card nearer. "Arrange it so" makes the move and shows its ceremony, and Undo takes it back. The page scrolls to the stage if any of it is out of sight. The keyboard's focus goes to the guest who moved, unless the button that asked is in sight with the stage. If the stage is already there, he says so and offers nothing.
 
 ### The frugal summit
 
@@ -46,7 +46,7 @@ The opening screen offers this harder game, and the choice lasts until Start ove
 
 ### Fonts and screens
 
-Every screen fits a phone 320 wide at the usual font, and a window from 360 to 1920 wide with the browser's font set anywhere from 16 to 24 pixels. The tabs and the stage's labels stop growing where there's no room, and the rest follows the setting.
+Every screen fits a phone 320 wide at the usual font, and a window from 360 to 1920 wide with the browser's font set anywhere from 16 to 24 pixels. The tabs and the stage's labels stop growing where there's no room, and the rest follows the setting. The stage is never higher than the window.
 
 - Forced colors, as in Windows' high contrast, hide the ledgers' bars, the tabs' dots and whether the star is earned.
 - On paper and with reduced motion, the treaty stands still, with Aubrenne at the top.
@@ -129,7 +129,7 @@ So a save that's edited by hand can still have demands that no letter prompted, 
 - **The account's figures and its closing line,** and that only asking the chamberlain is entered as asking.
 - **Clicks, taps and drags,** against a model of what a player expects, for 200 presses that are drawn at random.
 - **That every label is whole and readable.** test/labels.mjs sets the font in Chromium, and measures each word of each kind of screen, in windows at the ends of that range and others drawn from it. It has been run only with Liberation Serif, and a wider typeface would have less room to spare.
-- **All that the page draws and does.** The ledgers, the checklist, the letters and the replies are read back on every day that has them. So are the histories and the count of triumphs at the end. Dragging, touch, the keyboard, Undo, the advice, the count of cards, the marks on rewritten guests, gloats, saving, saves from before frugal summits and before gloats, and a second tab are tested by example. So is that nothing covers a phone's plaques, that a mark covers no prop, face, sash or plaque, that the night's heading and letters share a center, that the night's buttons stay clear of the letters in a window at least 900 wide, and that a caption keeps each court with its count. Every screen's buttons are pressed in a tab that has fallen behind, and the afternoon's controls are tabbed through at five window sizes, to check that the focus stays in sight.
+- **All that the page draws and does.** The ledgers, the checklist, the letters and the replies are read back on every day that has them. So are the histories and the count of triumphs at the end. Dragging, touch, the keyboard, Undo, the advice, the count of cards, the marks on rewritten guests, gloats, saving, saves from before frugal summits and before gloats, and a second tab are tested by example. So is that nothing covers a phone's plaques, that a mark covers no prop, face, sash or plaque, that the night's heading and letters share a center, that the night's buttons stay clear of the letters in a window at least 900 wide, and that a caption keeps each court with its count. Every screen's buttons are pressed in a tab that has fallen behind, and the afternoon's controls are tabbed through at five window sizes, to check that the focus stays in sight. The chamberlain's move is made in windows that are sized and scrolled at random, to check that the stage and the focus are then in sight.
 
 The wait for a press has only been measured, in Chromium on a desktop processor. The chamberlain usually answers within a tenth of a second, and took 0.4 s on the hardest stage that a hunt could find. To see that, run `stet profile site/src/screens/advice.tests --only hardest`.
 

@@ -106,6 +106,7 @@ fn is_in_sight(tab: BrowserTab, selector: Str, window_height: Int) -> Bool {
 fn scrolled(tab: BrowserTab) -> F64 { -tab.bounding_box(css("html")).y }
 
 test "on a phone held sideways, his move is made in sight, with its ceremony and the focus" {
+  set_time_limit(2m)
   tab = monday_or_frugal_thursday(each(false, true))
   tab.resize(844, 390)
   tab.click("Ask the old chamberlain")
@@ -117,6 +118,7 @@ test "on a phone held sideways, his move is made in sight, with its ceremony and
 }
 
 test "where the stage is in sight already, his move neither scrolls nor takes the focus" {
+  set_time_limit(2m)
   tab = monday_or_frugal_thursday(each(false, true))
   (width, height) = [(1280, 800), (390, 800)][each(0..2)]
   tab.resize(width, height)

@@ -16,6 +16,9 @@ h1 { font-size: 1.65rem; line-height: 1.3 }
   gap: clamp(0.35rem, 1vw, 0.7rem);
 }
 
+/* The stage is 42% as high as it's wide, and is never higher than the window. */
+.theater { width: 100%; max-width: calc(100svh / 0.42); margin-inline: auto }
+
 .theater :global([role="tablist"]) { gap: 2px; margin: 0; border: 0; box-shadow: none }
 .theater :global([role="tabpanel"]) { margin: 0; padding: 0 }
 
@@ -61,8 +64,7 @@ h1 { font-size: 1.65rem; line-height: 1.3 }
 @media (max-width: 960px) and (orientation: portrait) {
   .theater { position: sticky; top: 0; z-index: 5; background: var(--baize); box-shadow: 0 6px 10px #0006 }
 
-  /* A control that gets the focus comes out from under the stage, which is 42% as high as it's wide.
-     The count of cards may take two lines. */
+  /* A control that gets the focus comes out from under the stage. The count of cards may take two lines. */
   .orders :focus-visible { scroll-margin-top: calc(42vw + 3rem) }
   .frugal .orders :focus-visible { scroll-margin-top: calc(42vw + 7.6rem) }
 }

@@ -1,5 +1,6 @@
 // The screen on which a day's ceremonies are arranged.
 import icons { Icon }
+import page
 import widgets/tabs
 import ../game
 import ../prose/lore { ceremony_brief }
@@ -10,13 +11,14 @@ import ./advice { Advice }
 import ./checklist { Checklist }
 import ./ledger { Ledger }
 import ./purse { Purse }
+import ./spot { destination }
 import ./stage { Stage }
 
 pub view Afternoon() {
   budget = game.summit.budget()
 
   <div class="desk" class.frugal={budget is not none}>
-    <div class="theater">
+    <div id="theater" class="theater">
       <tabs.Tabs
         id="ceremonies"
         aria-label="Ceremonies"
@@ -62,6 +64,31 @@ pub view Afternoon() {
   </div>
 }
 
+// The browser scrolls by whole pixels, so a fraction of one may be cut off.
+fn is_in_window(box: page.Rect) -> Bool {
+  box.y > -1.0 and box.y + box.height < F64(Window.size().1) + 1.0
+}
+
+// Makes the chamberlain's move where the player can see it. The focus goes back to the button that
+// asked him if that's in sight with the stage, and otherwise to the guest who has moved.
+action arrange_it_so() {
+  restart if running
+
+  step = game.advice?.step else return
+  game.take_advice()
+  await next_draw()
+  (some(stage), some(button)) = (page.rect("#stage"), page.rect("#ask")) else return
+  is_covered = page.rect("#theater") is some(theater) and theater.overlaps(button)
+  if is_in_window(stage) and is_in_window(button) and not is_covered { return }
+  if not is_in_window(stage) {
+    // The tabs come into sight too, unless there's room only for the stage.
+    Window.scroll_to("theater")
+    Window.scroll_into_view("stage")
+  }
+
+  Window.focus(destination(step.move).id())
+}
+
 view Controls() {
   budget = game.summit.budget()
 
@@ -70,6 +97,7 @@ view Controls() {
       <Icon name={icons.undo_2}/>"Undo"
     </button>
     <button
+      id="ask"
       class="ghost"
       aria-describedby={if budget is none { none } else { "caution" }}
       on.click={game.ask_chamberlain()}
@@ -94,7 +122,7 @@ view Controls() {
     </button>
   </div>
   if game.advice is some(counsel) {
-    <Advice counsel={counsel} on.accept={game.take_advice()} on.close={game.dismiss_chamberlain()}/>
+    <Advice counsel={counsel} on.accept={arrange_it_so()} on.close={game.dismiss_chamberlain()}/>
   }
 }
 

@@ -22,6 +22,13 @@ pub fn spot_of(plan: Plan, ceremony: Ceremony, guest: Court) -> Spot {
   if plan.place_of(ceremony, guest) is some(place) { :place(place) } else { :garden }
 }
 
+// The id of the spot's button.
+pub fn Spot.id(self) -> HtmlName { "spot-{if self is :place(place) { Int(place) } else { 5 }}" }
+
+pub fn destination(move: Move) -> Spot {
+  if move is :to_place(_, place) { :place(place) } else { :garden }
+}
+
 pub fn Spot.move(self, guest: Court) -> Move {
   if self is :place(place) { :to_place(guest, place) } else { :to_garden(guest) }
 }

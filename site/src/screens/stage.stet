@@ -93,7 +93,7 @@ pub view Stage(plan: Plan, morning: Plan?, ceremony: Ceremony, on.move: Move) {
       occupant = Court.all.first_where(guest => spot_of(plan, ceremony, guest) == spot)
       occupant_name = if occupant is some(guest) { court_name(guest) } else { "nobody" }
       <button
-        id="spot-{index}"
+        id={spot.id()}
         class="plain spot"
         class.target={@carried is not none and @spot_below == spot}
         style.left="{spot.left()}%"
