@@ -1,6 +1,7 @@
 import test_tabs { BrowserTab, css }
 import ../prose/reader { read_account, read_clause_about }
 import ../rules/agenda { Agenda }
+import ../rules/plan { Lineup }
 import ../rules/samples { summit_after }
 import ../steps {
   begin, follow_advice, open_saved, open_summit, please_everyone_on_monday, swap, true_ledger,
@@ -123,4 +124,22 @@ test "at no width does a caption break between a court and its count" {
     heights = tab.bounding_boxes(css(".signatory")).map(box => box.height)
     expect heights.size == 25 and heights.all(height => height < 20.0)
   }
+}
+
+test "a historian whose ambassador had nothing to boast of tells what earned him most" {
+  lineups = [
+    Lineup.in_order([:karsk, :hrimm, :lull, :oum, :aubrenne]),
+    Lineup.in_order([:hrimm, :lull, :karsk, :oum, :aubrenne], away: :aubrenne),
+    Lineup.in_order([:karsk, :aubrenne, :hrimm, :lull, :oum], away: :aubrenne),
+    Lineup.in_order([:aubrenne, :hrimm, :oum, :karsk, :lull]),
+    Lineup.in_order([:karsk, :oum, :lull, :aubrenne, :hrimm], away: :karsk),
+    Lineup.in_order([:aubrenne, :hrimm, :karsk, :lull, :oum], away: :aubrenne),
+  ]
+  tab = open_saved("night", Plan { day: :thursday, lineups }, Agenda(:thursday))
+  expect tab.texts(css("#letter-lull .news"))
+    == ["I arrived on time. Those who are early are, in effect, the staff."]
+  tab.click("Sign the treaty")
+  expect tab.texts(css("#history-lull .evidence"))
+    == ["The Count arrived on time. Those who are early are, in effect, the staff."]
+  expect tab.has_text(css("#history-lull .footnote"), "ranks Aubrenne as his equal")
 }

@@ -1,9 +1,11 @@
 import test_tabs { css }
 import ../prose/reader { cut_gloat, is_eyewitness_truth, read_account, read_clause }
+import ../rules/agenda { Agenda }
 import ../rules/dispatch { Event }
+import ../rules/plan { Lineup }
 import ../rules/ranking { standing }
-import ../rules/samples { Staging, summit_staged }
-import ../steps { begin, open_summit, please_everyone_on_monday, swap, true_verdicts }
+import ../rules/samples { Staging, monday_of, summit_staged }
+import ../steps { begin, open_saved, open_summit, please_everyone_on_monday, swap, true_verdicts }
 
 with test_tabs
 
@@ -144,4 +146,19 @@ test "the heading and the letters share a center" {
     // The letters lie a little askew.
     expect ((left + right) / 2.0 - (heading.x + heading.width / 2.0)).abs() < 2.0
   }
+}
+
+test "an ambassador with nothing to boast of gives the place that earned him most" {
+  monday = monday_of(
+    Lineup.in_order([:karsk, :aubrenne, :hrimm, :oum, :lull]),
+    Lineup.in_order([:lull, :aubrenne, :hrimm, :karsk, :oum]),
+    Lineup.in_order([:karsk, :lull, :hrimm, :oum, :aubrenne], away: :karsk),
+  )
+  tab = open_saved("night", monday, Agenda(:monday))
+  expect tab.texts(css("#letter-hrimm .verdict")) == ["Level with Lull"]
+  expect tab.texts(css("#letter-hrimm .margin")) == [
+    "He does not mention that Karsk arrived first, or that Lull had the second chair from the fire.",
+  ]
+  expect tab.texts(css("#letter-hrimm .news"))
+    == ["I sat halfway to the door. Words can lie, but warm feet cannot."]
 }
