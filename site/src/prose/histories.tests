@@ -7,7 +7,7 @@ test "a history tells its own ambassador's events and no others" (seed: Int) {
   for court in Court.all {
     dispatch = Dispatch(plan, court)
     told = read_account(evidence(dispatch).join(" "), court, book(court).hero)
-    expect told.all(event => is_eyewitness_truth(plan, court, event))
+    expect not told.is_empty() and told.all(event => is_eyewitness_truth(plan, court, event))
     expect told.size == dispatch.events.size and dispatch.events.all(event => told.has(event))
   }
 }

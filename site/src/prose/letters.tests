@@ -7,7 +7,7 @@ test "a letter tells its dispatch's events and no others, absences included" (da
     for author in Court.all {
       dispatch = Dispatch(plan, author)
       told = read_account(news(dispatch, day).join(" "), author, "I")
-      expect told.all(event => is_eyewitness_truth(plan, author, event))
+      expect not told.is_empty() and told.all(event => is_eyewitness_truth(plan, author, event))
       expect told.size == dispatch.events.size and dispatch.events.all(event => told.has(event))
     }
   }

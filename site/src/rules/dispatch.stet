@@ -12,6 +12,8 @@ pub type Dispatch {
   pub readonly events: List<Event>,
   pub readonly standing: Standing,
 }
+  // He always tells something of himself, which is what letters and histories hang their facts on.
+  claim any event in @events { event.guest == @author }
 
 spec fn happened(plan: Plan, event: Event) -> Bool {
   plan.day.holds(event.ceremony)
