@@ -18,6 +18,7 @@ A press that stays within one place is a click there, however it slips and howev
 - A place earns 0 to 4 under a court's custom, and double under its chief one.
 - One guest per ceremony can be sent to see the peacocks. He earns nothing from that ceremony and counts none of it. His place stays empty, and nobody moves up. So if the last place at the gate is empty, the guest before it still earns 3, and doesn't meet a demand for "the last arrival".
 - A tie is enough for a signature, even from an ambassador who was kept from everything that he counts. But only one who is first alone says that he was the most important.
+- An ambassador who would otherwise tell nothing gives his own place at the ceremony that earned him most, or the earliest of several. He names nobody else there, and his historian tells the same. His court's reply then doesn't call him silent about that ceremony.
 - Each morning adds a ceremony, and brings demands that last for that day: up to two on Tuesday, three on Wednesday and five on Thursday. The courts draw them from what their ambassadors wrote, or left out, so they differ from game to game. A court may also demand the best place unprompted, at any ceremony that it counts.
 
 ### Gloating
@@ -73,6 +74,7 @@ Below, a *win* is an afternoon that meets the day's demands and puts all five fi
 | An ambassador's count adds up what the places earn under his customs. It depends only on the ceremonies that he attended, and a guest who is away earns nothing. | ranking.stet |
 | His customs are fixed: he gives a place the same worth on any day, whoever has it. | ranking.stet |
 | His ranking lists all five in the order of his count, and he calls himself first, level or below just when his count says so. | ranking.stet |
+| Every dispatch tells at least one event about its author. The place that he falls back on, for want of any other, is at the ceremony that earned him most, and a tie goes to the earlier. | dispatch.stet |
 | Every event in a dispatch happened, and its author was there, unless it's his own absence. Unless he's below another, he gives another guest's place only when it was worse than his own. | dispatch.stet |
 | Where the author was outdone at a ceremony, his letter's margin names whoever did best there, unless the letter already gives that guest's place there. | dispatch.stet |
 | An ambassador has at most one gloat a night, and none on Monday or when he's below another. It gives the place that a guest really had on the afternoon that was sent the day before, at a ceremony that the author attended on both days. | gloat.stet, summit.stet |
@@ -118,9 +120,9 @@ So a save that's edited by hand can still have demands that no letter prompted, 
 ### Only tested
 
 - **The other customs,** against afternoons worked out by hand.
-- **What a dispatch chooses to tell.** A complaint has every ceremony at which the rival did better, and a boast has every one that its author won or missed. That a boast names the guest who fared worst is tested by example.
+- **What a dispatch chooses to tell.** A complaint has every ceremony at which the rival did better, and a boast has every one that its author won or missed. That a boast names the guest who fared worst is tested by example, and so is that he falls back on his best place only when he has nothing else to tell.
 - **That the courts make as many demands as they may,** and that these differ from game to game.
-- **The letters, their margins, the histories and the daybook.** A reader with its own phrase book, prose/reader.tests, turns them back into events for many afternoons, and fails at a statement of fact that it can't follow. All fifteen conclusions are checked, so that only an ambassador who is first alone says that he was the most important. The rest of a letter is opinion, and the historians' openings and conclusions are their own.
+- **The letters, their margins, the histories and the daybook.** A reader with its own phrase book, prose/reader.tests, turns them back into events for many afternoons, and fails at a statement of fact that it can't follow, or at a letter or history with none. All fifteen conclusions are checked, so that only an ambassador who is first alone says that he was the most important. The rest of a letter is opinion, and the historians' openings and conclusions are their own.
 - **A gloat's words.** The same reader checks that it's true of yesterday and comes straight after the sentence that it follows up, and that the news is word for word the same without it. A gloat is worked out only as its letter is drawn, and is neither saved nor part of the dispatch that the courts and historians read.
 - **What each demand and custom means.** A demand is judged from its words and the stage's labels, for every placing of the guests that it names, and has to agree with the rules. So does what each court is said to prize.
 - **The replies' grounds,** against the letter that they answer.

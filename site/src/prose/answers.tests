@@ -1,6 +1,6 @@
 import ../rules/demands { Wish }
 import ../rules/replies { agenda_after }
-import ../rules/samples { agreeable_afternoon, happy_monday }
+import ../rules/samples { agreeable_afternoon, happy_monday, middling_monday }
 import ./letters { news }
 import ./names { place_name }
 import ./reader { courts_named, is_fair_reading, places_meant, read_account }
@@ -24,6 +24,14 @@ test "a court complains of silence only if the dispatch was silent" {
     == "But by your own account, the fireside tea left room for improvement."
   plan.apply(:fire, :to_place(:lull, 3))
   expect grounds(demand, plan) == "But you are strangely silent about the fireside tea."
+}
+
+test "a court doesn't call him silent about the one place that he gave for want of a boast" {
+  demand = Demand { court: :hrimm, ceremony: :fire, wish: :best_place }
+  expect grounds(demand, middling_monday())
+    == "But by your own account, the fireside tea left room for improvement."
+  expect grounds(Demand { ..demand, ceremony: :gate }, middling_monday())
+    == "But you are strangely silent about the arrivals."
 }
 
 test "a reply says only what's true of the letter that it answers" {

@@ -37,12 +37,30 @@ pub fn Dispatch.new(plan: Plan, author: Court) -> Dispatch {
   }
 
   own_standing = standing(plan, author)
-  events = witnessed(plan, author).filter(event => match own_standing {
+  var events = witnessed(plan, author).filter(event => match own_standing {
     :below(rival) => is_grievance(plan, author, rival, event)
     else => is_boast(plan, author, event)
   })
 
+  if events.is_empty() { events.push(finest_hour(plan, author)) }
   Dispatch { author, events, standing: own_standing }
+}
+
+// The author's own place at the ceremony that earned him most, for when he has nothing else to
+// tell.
+fn finest_hour(plan: Plan, author: Court) -> Event {
+  claim result.guest == author and happened(plan, result)
+
+  // A tie goes to the earlier ceremony.
+  claim every other: Ceremony {
+    most = honor(plan, author, author, result.ceremony)
+    worth = honor(plan, author, author, other)
+    most > worth or (most == worth and Int(result.ceremony) <= Int(other))
+  }
+
+  ceremony = Ceremony.all.min_by(at => (-honor(plan, author, author, at), Int(at)))
+    else panic("there are six ceremonies")
+  Event { ceremony, guest: author, place: plan.place_of(ceremony, author) }
 }
 
 pub fn Dispatch.about(self, ceremony: Ceremony) -> List<Event> {

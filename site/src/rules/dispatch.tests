@@ -1,3 +1,4 @@
+import ./plan { Lineup }
 import ./protocol { Day }
 import ./samples { agreeable_afternoon, careless_afternoon, happy_monday }
 
@@ -16,6 +17,16 @@ test "he is silent about a ceremony that went badly" {
   plan.apply(:fire, :to_place(:lull, 3))
   expect Dispatch(plan, :lull).standing == :first
   expect Dispatch(plan, :lull).about(:fire).is_empty()
+}
+
+test "with nothing to boast of, he gives the earliest of the places that earned him most" {
+  var plan = Plan.draft(:tuesday)
+  plan.lineups[0] = Lineup.in_order([:oum, :lull, :hrimm, :karsk, :aubrenne], away: :lull)
+  plan.lineups[1] = Lineup.in_order([:lull, :oum, :hrimm, :aubrenne, :karsk])
+  plan.lineups[2] = Lineup.in_order([:aubrenne, :lull, :karsk, :hrimm, :oum], away: :aubrenne)
+  plan.lineups[3] = Lineup.in_order([:oum, :aubrenne, :hrimm, :karsk, :lull], away: :oum)
+  expect [Ceremony.gate, :fire, :gifts].all(at => honor(plan, :hrimm, :hrimm, at) == 2)
+  expect Dispatch(plan, :hrimm).events == [Event { ceremony: :gate, guest: :hrimm, place: 2 }]
 }
 
 test "of a ceremony that he missed, he reports only that he missed it" {

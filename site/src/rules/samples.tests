@@ -22,6 +22,15 @@ pub fn happy_monday() -> Plan {
   )
 }
 
+// Hrimm earns 2 at the gate and 4 at the fire. He's level with Lull, with nothing to boast of.
+pub fn middling_monday() -> Plan {
+  monday_of(
+    Lineup.in_order([:karsk, :aubrenne, :hrimm, :oum, :lull]),
+    Lineup.in_order([:lull, :aubrenne, :hrimm, :karsk, :oum]),
+    Lineup.in_order([:karsk, :lull, :hrimm, :oum, :aubrenne], away: :karsk),
+  )
+}
+
 // The morning of the frugal Thursday in the ticket's seventh case, whose allowance is 9.
 pub fn costly_thursday() -> (Plan, List<Demand>) {
   lineups = [

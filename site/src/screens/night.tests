@@ -2,9 +2,8 @@ import test_tabs { css }
 import ../prose/reader { cut_gloat, is_eyewitness_truth, read_account, read_clause }
 import ../rules/agenda { Agenda }
 import ../rules/dispatch { Event }
-import ../rules/plan { Lineup }
 import ../rules/ranking { standing }
-import ../rules/samples { Staging, monday_of, summit_staged }
+import ../rules/samples { Staging, middling_monday, summit_staged }
 import ../steps { begin, open_saved, open_summit, please_everyone_on_monday, swap, true_verdicts }
 
 with test_tabs
@@ -149,12 +148,7 @@ test "the heading and the letters share a center" {
 }
 
 test "an ambassador with nothing to boast of gives the place that earned him most" {
-  monday = monday_of(
-    Lineup.in_order([:karsk, :aubrenne, :hrimm, :oum, :lull]),
-    Lineup.in_order([:lull, :aubrenne, :hrimm, :karsk, :oum]),
-    Lineup.in_order([:karsk, :lull, :hrimm, :oum, :aubrenne], away: :karsk),
-  )
-  tab = open_saved("night", monday, Agenda(:monday))
+  tab = open_saved("night", middling_monday(), Agenda(:monday))
   expect tab.texts(css("#letter-hrimm .verdict")) == ["Level with Lull"]
   expect tab.texts(css("#letter-hrimm .margin")) == [
     "He does not mention that Karsk arrived first, or that Lull had the second chair from the fire.",
