@@ -53,6 +53,12 @@ pub fn Hand.is_finger_still(self) -> Bool {
 // Only the main button counts, and only one pointer at a time.
 pub fn Hand.press_on(edit self, spot: Spot, guest: Court?, event: PointerEvent) {
   claim @chosen == old @chosen
+  claim if event.button == 0 and not old @is_pressed() {
+    @press is some(press)
+      and press.spot == spot
+      and press.guest == guest
+      and not press.has_left_spot
+  }
 
   if event.button != 0 or (@is_pressed() and not @is_pressed_by(event)) { return }
   @press = Press { start: event, spot, guest }
@@ -61,6 +67,8 @@ pub fn Hand.press_on(edit self, spot: Spot, guest: Court?, event: PointerEvent) 
 
 // A finger that stays still for a moment lifts the guest, and can then carry him in any direction.
 pub fn Hand.rest(edit self) {
+  claim @chosen == old @chosen and @press?.has_left_spot == old @press?.has_left_spot
+
   if edit @press is some(press) and press.grip == :still {
     press.grip = :lifted
     @is_click_spent = true
