@@ -49,6 +49,7 @@ The opening screen offers this harder game, and the choice lasts until Start ove
 
 Every screen fits a phone 320 wide at the usual font, and a window from 360 to 1920 wide with the browser's font set anywhere from 16 to 24 pixels. The tabs and the stage's labels stop growing where there's no room, and the rest follows the setting. The stage is never higher than the window.
 
+- In a low window, Undo can change the stage while it's out of sight.
 - Forced colors, as in Windows' high contrast, hide the ledgers' bars, the tabs' dots and whether the star is earned.
 - On paper and with reduced motion, the treaty stands still, with Aubrenne at the top.
 
