@@ -1,4 +1,5 @@
 import test_tabs { css, open_tab, wait }
+import ./saves { saved_text }
 import ./steps { begin, begin_on_phone, please_everyone_on_monday, reach_tuesday }
 
 with test_tabs
@@ -72,7 +73,7 @@ test "clicking at random breaks nothing in a frugal summit" {
 
 test "the opening says so if it stands in for a summit that couldn't be read" {
   tab = begin()
-  saved = tab.stored(:local, "summit") else panic("nothing was saved")
+  saved = saved_text(tab)
   tab.store(:local, "summit", saved[..saved.size / 2])
   tab.reload()
   expect tab.texts(css(".alert"))

@@ -1,13 +1,9 @@
 // Steps that the page's tests share.
-import json
 import test_tabs { BrowserTab, css, open_blank_tab, open_tab }
 import ./prose/names { court_name }
-import ./rules/agenda { Agenda }
-import ./rules/budget { Budget }
 import ./rules/plan { Plan }
-import ./rules/protocol { Court, Day }
+import ./rules/protocol { Court }
 import ./rules/ranking { ranking, standing, tally }
-import ./rules/summit { Summit }
 
 pub fn begin() -> BrowserTab {
   tab = open_tab("/")
@@ -92,40 +88,4 @@ pub fn follow_advice(tab: BrowserTab) {
   }
 
   tab.click("Thank him")
-}
-
-// Opens a summit partway through. Its earlier days all followed precedent.
-pub fn open_saved(phase: Str, plan: Plan, agenda: Agenda) -> BrowserTab {
-  earlier_days = Day.all[..Int(plan.day)].map(day => Agenda(day).solution)
-  saved = json.fill(
-    `{"phase": ?, "plan": ?, "agenda": ?, "earlier_days": ?}`,
-    phase,
-    plan,
-    agenda,
-    earlier_days,
-  )
-  tab = open_tab("/")
-  tab.store(:local, "summit", saved)
-  tab
-}
-
-// Opens a frugal afternoon with these cards. Its earlier days all followed precedent.
-pub fn open_frugal(morning: Plan, agenda: Agenda) -> BrowserTab {
-  earlier = Day.all[..Int(morning.day)].map(day => Agenda(day))
-  saved = json.fill(
-    `{"phase": "afternoon", "plan": ?, "agenda": ?, "earlier_days": ?, "budgets": ?}`,
-    morning,
-    agenda,
-    earlier.map(day => copy day.solution),
-    earlier.map(day => Budget(day.solution, day)) + [Budget(morning, agenda)],
-  )
-  tab = open_tab("/")
-  tab.store(:local, "summit", saved)
-  tab
-}
-
-pub fn open_summit(summit: Summit) -> BrowserTab {
-  tab = open_tab("/")
-  tab.store(:local, "summit", json.encode(summit))
-  tab
 }

@@ -1,16 +1,16 @@
 import random
 import ./agenda { Agenda }
 import ./protocol { Day }
-import ./samples { agenda_of, costly_thursday, meddle, summit_after }
+import ./samples { costly_thursday, meddle, summit_after }
 
 fn fewest_cards(stage: Plan, agenda: Agenda) -> Int {
   cards_apart(stage, nearest_win(stage, agenda.demands, none, agenda.solution))
 }
 
-test "the clerks' Monday takes 7 cards to win, and the ticket's Thursday takes 9" {
+test "the clerks' Monday takes 7 cards to win, and the costly Thursday takes 9" {
   expect fewest_cards(Plan.draft(:monday), Agenda(:monday)) == 7
-  (morning, demands) = costly_thursday()
-  expect fewest_cards(morning, agenda_of(:thursday, demands)) == 9
+  (morning, agenda) = costly_thursday()
+  expect fewest_cards(morning, agenda) == 9
 }
 
 // The slow model: every afternoon within so many cards of the stage, with nothing ruled out.

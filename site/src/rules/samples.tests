@@ -31,8 +31,8 @@ pub fn middling_monday() -> Plan {
   )
 }
 
-// The morning of the frugal Thursday in the ticket's seventh case, whose allowance is 9.
-pub fn costly_thursday() -> (Plan, List<Demand>) {
+// A Thursday morning whose five demands take 9 rewritten cards to win.
+pub fn costly_thursday() -> (Plan, Agenda) {
   lineups = [
     Lineup.in_order([:karsk, :hrimm, :aubrenne, :lull, :oum]),
     Lineup.in_order([:aubrenne, :hrimm, :lull, :oum, :karsk], away: :karsk),
@@ -50,7 +50,7 @@ pub fn costly_thursday() -> (Plan, List<Demand>) {
     Demand { court: :karsk, ceremony: :gate, wish: :banish(:oum) },
   ]
 
-  (Plan { day: :thursday, lineups }, demands)
+  (Plan { day: :thursday, lineups }, agenda_of(:thursday, demands))
 }
 
 // The stage that cost the chamberlain the most work, in a hunt through many thousands. Its distance
@@ -77,7 +77,7 @@ pub fn hardest_thursday() -> (Plan, Agenda) {
 }
 
 // An agenda with just these demands.
-pub fn agenda_of(day: Day, demands: [Demand]) -> Agenda {
+fn agenda_of(day: Day, demands: [Demand]) -> Agenda {
   var agenda = Agenda(day), rng = random.new(1)
   for demand in demands {
     while not agenda.admit(demand, propose(agenda.solution, demands, edit rng)) {}
@@ -96,14 +96,19 @@ pub fn careless_afternoon(day: Day, seed: Int) -> Plan {
 // An afternoon that slights nobody, though it often has ties and guests among the peacocks.
 pub fn agreeable_afternoon(day: Day, seed: Int) -> Plan { wander_within(Agenda(day), seed) }
 
+// Stages this afternoon, and goes on to the next morning if the summit allows it.
+pub fn play_day(edit summit: Summit, plan: Plan, seed: Int) {
+  summit.prepare()
+  summit.arrange(plan.lineups)
+  summit.hold_ceremonies()
+  summit.send_dispatches(seed)
+}
+
 // A summit after this many days, each of them won in some other way than the chamberlain's.
 pub fn summit_after(days: Int, seed: Int) -> Summit {
   var summit = Summit()
   for _ in 0..days {
-    summit.prepare()
-    summit.arrange(wander_within(summit.agenda, seed).lineups)
-    summit.hold_ceremonies()
-    summit.send_dispatches(seed)
+    play_day(edit summit, wander_within(summit.agenda, seed), seed)
   }
 
   summit
@@ -120,10 +125,8 @@ pub fn frugal_monday() -> Summit {
 pub fn won_alone(start: Summit, days: Int, seed: Int) -> Summit {
   var summit = start
   for _ in 0..days {
-    summit.prepare()
-    summit.arrange(copy summit.budget()?.cheapest_win.lineups else panic("it isn't frugal"))
-    summit.hold_ceremonies()
-    summit.send_dispatches(seed)
+    win = copy summit.budget()?.cheapest_win else panic("it isn't frugal")
+    play_day(edit summit, win, seed)
   }
 
   summit

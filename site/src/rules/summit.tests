@@ -2,13 +2,8 @@ import ./budget { draw_monday }
 import ./demands { Demand }
 import ./protocol { Day }
 import ./ranking { puts_everyone_first }
-import ./samples { careless_afternoon, frugal_monday, happy_monday, summit_after, won_alone }
-
-fn play_day(edit summit: Summit, plan: Plan, seed: Int) {
-  summit.prepare()
-  summit.arrange(plan.lineups)
-  summit.hold_ceremonies()
-  summit.send_dispatches(seed)
+import ./samples {
+  careless_afternoon, frugal_monday, happy_monday, play_day, summit_after, won_alone,
 }
 
 test "each morning brings more demands, and the fourth night brings the treaty" {

@@ -1,9 +1,7 @@
-import json
 import test_tabs { BrowserTab, css }
 import ../rules/samples { frugal_monday, summit_after, won_alone }
-import ../steps {
-  appease_everyone_on_monday, follow_advice, open_summit, please_everyone_on_monday, swap,
-}
+import ../saves { open_summit, save_elsewhere, saved_summit }
+import ../steps { appease_everyone_on_monday, follow_advice, please_everyone_on_monday, swap }
 
 with test_tabs
 
@@ -11,8 +9,7 @@ with test_tabs
 fn finish(tab: BrowserTab) {
   tab.click("Hold the ceremonies")
   tab.click("Send the couriers")
-  tuesday = json.decode<Summit>(tab.stored(:local, "summit") else panic("nothing was saved"))
-  tab.store(:local, "summit", json.encode(won_alone(tuesday, 3, 0)))
+  save_elsewhere(tab, won_alone(saved_summit(tab), 3, 0))
 }
 
 fn row(tab: BrowserTab, day: Int) -> List<Text> {

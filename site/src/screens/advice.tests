@@ -1,21 +1,19 @@
 import random
 import test_tabs { BrowserTab, css, open_tab }
 import ../rules/protocol { Ceremony }
-import ../rules/samples { agenda_of, costly_thursday, hardest_thursday, summit_staged }
-import ../steps {
-  begin, follow_advice, open_frugal, open_saved, open_summit, please_everyone_on_monday, spot_names,
-  swap,
-}
+import ../rules/samples { hardest_thursday, summit_staged }
+import ../saves { made_up_save, open_costly_thursday, open_save, open_summit, saved_text }
+import ../steps { begin, follow_advice, please_everyone_on_monday, spot_names, swap }
 
 with test_tabs
 
 test "the chamberlain's advice changes nothing until it's accepted" {
   tab = begin()
-  before = tab.stored(:local, "summit")
+  before = saved_text(tab)
   tab.click("Ask the old chamberlain")
   expect tab.has_text(css(".remark"), "is 7 cards away")
   tab.click("Thank him")
-  expect tab.stored(:local, "summit") == before and tab.is_disabled("Undo")
+  expect saved_text(tab) == before and tab.is_disabled("Undo")
   follow_advice(tab)
   expect tab.texts(css(".verdict")) == List.filled(5, "Counts himself first")
   expect tab.count(css(".unmet")) == 0
@@ -86,15 +84,13 @@ test "he falls silent when another tab changes the stage that he was looking at"
 test "he answers on the hardest stage that's known" {
   set_time_limit(2m)
   (stage, agenda) = hardest_thursday()
-  tab = open_saved("afternoon", stage, agenda)
+  tab = open_save(made_up_save(:afternoon, stage, agenda))
   tab.click("Ask the old chamberlain")
   expect tab.has_text(css(".remark"), "is 16 cards away")
 }
 
 fn monday_or_frugal_thursday(is_thursday: Bool) -> BrowserTab {
-  if not is_thursday { return begin() }
-  (morning, demands) = costly_thursday()
-  open_frugal(morning, agenda_of(:thursday, demands))
+  if is_thursday { open_costly_thursday() } else { begin() }
 }
 
 // The browser scrolls by whole pixels, so a fraction of one may be cut off.

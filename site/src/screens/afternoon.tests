@@ -2,7 +2,8 @@ import test_tabs { css, open_tab }
 import ../prose/answers { terms }
 import ../rules/ranking { puts_everyone_first, slights_nobody }
 import ../rules/samples { Staging, frugal_monday, summit_staged }
-import ../steps { begin, open_summit, reach_tuesday, swap }
+import ../saves { open_summit }
+import ../steps { begin, reach_tuesday, swap }
 
 with test_tabs
 

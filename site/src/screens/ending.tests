@@ -3,14 +3,15 @@ import ../prose/reader { read_account, read_clause_about }
 import ../rules/agenda { Agenda }
 import ../rules/plan { Lineup }
 import ../rules/samples { summit_after }
-import ../steps {
-  begin, follow_advice, open_saved, open_summit, please_everyone_on_monday, swap, true_ledger,
-}
+import ../saves { made_up_save, open_save, open_summit }
+import ../steps { begin, follow_advice, please_everyone_on_monday, swap, true_ledger }
 
 with test_tabs
 
 // Opens the ending of a summit at which nothing was demanded.
-fn open_signed(thursday: Plan) -> BrowserTab { open_saved("signed", thursday, Agenda(:thursday)) }
+fn open_signed(thursday: Plan) -> BrowserTab {
+  open_save(made_up_save(:signed, thursday, Agenda(:thursday)))
+}
 
 test "four days played through end in five histories, each won by its own court" {
   set_time_limit(2m)
@@ -135,7 +136,7 @@ test "a historian whose ambassador had nothing to boast of tells what earned him
     Lineup.in_order([:karsk, :oum, :lull, :aubrenne, :hrimm], away: :karsk),
     Lineup.in_order([:aubrenne, :hrimm, :karsk, :lull, :oum], away: :aubrenne),
   ]
-  tab = open_saved("night", Plan { day: :thursday, lineups }, Agenda(:thursday))
+  tab = open_save(made_up_save(:night, Plan { day: :thursday, lineups }, Agenda(:thursday)))
   expect tab.texts(css("#letter-lull .news"))
     == ["I arrived on time. Those who are early are, in effect, the staff."]
   tab.click("Sign the treaty")

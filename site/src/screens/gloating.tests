@@ -1,13 +1,13 @@
 // The night's gloats, in summits that all begin with the same Monday.
-import json
-import test_tabs { BrowserTab, css, open_tab }
+import test_tabs { BrowserTab, css }
 import ../prose/names { court_name }
 import ../rules/agenda { Agenda }
 import ../rules/plan { Lineup, Plan }
 import ../rules/protocol { Court }
 import ../rules/samples { monday_of, won_alone }
 import ../rules/summit { Summit }
-import ../steps { begin, count, open_summit, please_everyone_on_monday, reach_tuesday, swap }
+import ../saves { made_up_save, open_save, open_summit, save_before_gloats }
+import ../steps { begin, count, please_everyone_on_monday, reach_tuesday, swap }
 
 with test_tabs
 
@@ -23,13 +23,6 @@ fn monday() -> Plan {
 fn tuesday_afternoon() -> BrowserTab {
   tab = reach_tuesday()
   tab.click("Prepare the afternoon")
-  tab
-}
-
-fn open_text(saved: Str) -> BrowserTab {
-  tab = open_tab("/")
-  tab.store(:local, "summit", saved)
-  tab.reload()
   tab
 }
 
@@ -114,14 +107,8 @@ test "of two equal falls, he takes the one at the earlier ceremony" {
 
 test "on Wednesday, Tuesday's fall is old news, and a new one is measured from Tuesday" {
   // This Tuesday has no demands, so that the one trade lets the couriers go.
-  tab = open_text(
-    json.fill(
-      `{"phase": "afternoon", "plan": ?, "agenda": ?, "earlier_days": [?]}`,
-      Plan { ..monday(), day: :tuesday },
-      Agenda(:tuesday),
-      monday(),
-    )
-  )
+  tuesday = Plan { ..monday(), day: :tuesday }
+  tab = open_save(made_up_save(:afternoon, tuesday, Agenda(:tuesday), earlier_days: [monday()]))
   put_karsk_in_the_draft(tab)
   tab.click("Hold the ceremonies")
   tab.click("Send the couriers")
@@ -146,11 +133,8 @@ test "they gloat in a frugal summit too" {
   expect gloats(tab) == over_karsk
 }
 
-// This was written by the last version that had no gloats.
-const earlier_save: Str = embed "../tuesday_night.json"
-
 test "they gloat in a summit that was saved earlier, whose margins are as they were" {
-  tab = open_text(earlier_save)
+  tab = open_save(save_before_gloats)
   expect gloats(tab) == over_karsk
   expect tab.texts(css("#letter-lull .margin, #letter-hrimm .margin")) == [
     "He does not mention that Hrimm sat nearest the fire.",

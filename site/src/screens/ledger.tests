@@ -1,7 +1,8 @@
 import test_tabs { css }
 import ../rules/agenda { Agenda }
 import ../rules/samples { Staging, summit_staged }
-import ../steps { begin, ledger, open_saved, open_summit, true_ledger, true_verdicts }
+import ../saves { made_up_save, open_save, open_summit }
+import ../steps { begin, ledger, true_ledger, true_verdicts }
 
 with test_tabs
 
@@ -34,7 +35,7 @@ test "on any afternoon, the ledgers show the counts that the rules go by" {
 }
 
 test "by Thursday, each ledger lists all four of its court's customs" {
-  tab = open_saved("afternoon", Plan.draft(:thursday), Agenda(:thursday))
+  tab = open_save(made_up_save(:afternoon, Plan.draft(:thursday), Agenda(:thursday)))
   expect Court.all.map(judge => tab.texts(css("#ledger-{judge.name} .customs li")).join(", ")) == [
     "The deepest bow ×2, The largest gift, The longest toast, The portrait’s center",
     "The last arrival ×2, The warmest seat, The longest toast, The portrait’s center",

@@ -6,7 +6,8 @@ import ../rules/agenda { Agenda }
 import ../rules/demands { Demand }
 import ../rules/dispatch { Dispatch }
 import ../rules/samples { summit_after }
-import ../steps { begin, open_saved, open_summit, please_everyone_on_monday, reach_tuesday, swap }
+import ../saves { made_up_save, open_save, open_summit }
+import ../steps { begin, please_everyone_on_monday, reach_tuesday, swap }
 
 with test_tabs
 
@@ -33,7 +34,7 @@ test "a demand is explained, holds up the couriers, and lets them go once it's m
   var agenda = Agenda(:tuesday), plan = Agenda(:tuesday).solution
   expect agenda.admit(Demand { court: :oum, ceremony: :gifts, wish: :best_place }, plan)
   plan.apply(:gifts, :to_place(:oum, 3))
-  tab = open_saved("morning", plan, agenda)
+  tab = open_save(made_up_save(:morning, plan, agenda))
   expect tab.has_text(css("#letter-oum"), "Now comes the matter of the gifts")
   expect tab.texts(css("#letter-oum .terms")) == ["Oum must have the smallest gift."]
 
@@ -93,9 +94,7 @@ test "a saved summit with a demand that no reply has room for isn't believed" {
   summit = summit_after(1, 0)
   first = json.encode(summit.agenda.demands[0])
   second = json.encode(Demand { ..summit.agenda.demands[0], wish: :attend })
-  tab = open_summit(summit)
-  expect tab.is_visible("Prepare the afternoon")
-  tab.store(:local, "summit", json.encode(summit).replace(first, "{second},{first}"))
-  tab.reload()
-  expect tab.is_visible("Receive the ambassadors")
+  expect open_summit(summit).is_visible("Prepare the afternoon")
+  forged = json.encode(summit).replace(first, "{second},{first}")
+  expect open_save(forged).is_visible("Receive the ambassadors")
 }

@@ -4,7 +4,8 @@ import ../rules/agenda { Agenda }
 import ../rules/dispatch { Event }
 import ../rules/ranking { standing }
 import ../rules/samples { Staging, middling_monday, summit_staged }
-import ../steps { begin, open_saved, open_summit, please_everyone_on_monday, swap, true_verdicts }
+import ../saves { made_up_save, open_save, open_summit }
+import ../steps { begin, please_everyone_on_monday, swap, true_verdicts }
 
 with test_tabs
 
@@ -148,7 +149,7 @@ test "the heading and the letters share a center" {
 }
 
 test "an ambassador with nothing to boast of gives the place that earned him most" {
-  tab = open_saved("night", middling_monday(), Agenda(:monday))
+  tab = open_save(made_up_save(:night, middling_monday(), Agenda(:monday)))
   expect tab.texts(css("#letter-hrimm .verdict")) == ["Level with Lull"]
   expect tab.texts(css("#letter-hrimm .margin")) == [
     "He does not mention that Karsk arrived first, or that Lull had the second chair from the fire.",

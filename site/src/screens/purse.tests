@@ -1,8 +1,9 @@
 import test_tabs { BrowserTab, css, open_tab }
-import ../rules/samples { agenda_of, costly_thursday, frugal_monday }
+import ../rules/samples { frugal_monday }
+import ../saves { open_costly_thursday, open_save, open_summit, save_before_frugal_summits }
 import ../steps {
-  appease_everyone_on_monday, begin, count, follow_advice, open_frugal, open_summit,
-  please_everyone_on_monday, show, spot_names, swap,
+  appease_everyone_on_monday, begin, count, follow_advice, please_everyone_on_monday, show,
+  spot_names, swap,
 }
 
 with test_tabs
@@ -96,8 +97,7 @@ test "restaging keeps the count, and the next day begins from the afternoon that
 
 test "a Thursday with five demands is won with 9 cards of 9, and the treaty is signed" {
   set_time_limit(2m)
-  (morning, demands) = costly_thursday()
-  tab = open_frugal(morning, agenda_of(:thursday, demands))
+  tab = open_costly_thursday()
   expect count(tab) == "0 of 9 cards"
   follow_advice(tab)
   expect count(tab) == "9 of 9 cards"
@@ -127,15 +127,11 @@ test "each frugal summit draws its own cards, once, and the choice lasts until S
   expect count(tab) == "" and tab.is_visible("Early: Lull")
 }
 
-// This was written by the last version that had no frugal summits.
-const earlier_save: Str = embed "../ordinary_tuesday.json"
-
 test "an ordinary summit says nothing of cards, and one that was saved earlier goes on as such" {
   set_time_limit(2m)
-  tab = begin()
-  if each(false, true) {
-    tab.store(:local, "summit", earlier_save)
-    tab.reload()
+  is_old = each(false, true)
+  tab = if is_old { open_save(save_before_frugal_summits) } else { begin() }
+  if is_old {
     expect tab.is_visible("Tuesday: the prisoners") and tab.is_visible("Peacocks: Hrimm")
   }
 
@@ -147,8 +143,7 @@ test "an ordinary summit says nothing of cards, and one that was saved earlier g
 }
 
 test "on a phone, the count stays in sight with the stage, and the tabs have room for their shares" {
-  (morning, demands) = costly_thursday()
-  tab = open_frugal(morning, agenda_of(:thursday, demands))
+  tab = open_costly_thursday()
   tab.resize(each(320, 390), 700)
   tab.scroll_by(css("#stage"), 0.0, 600.0)
   expect tab.bounding_box(css("h1")).y < 0.0

@@ -1,8 +1,7 @@
-import json
 import test_tabs { css }
-import ../rules/samples { agenda_of, costly_thursday, summit_staged }
-import ../rules/summit { Summit }
-import ../steps { begin, ledger, open_frugal, open_summit, show, spot_names, swap }
+import ../rules/samples { summit_staged }
+import ../saves { open_costly_thursday, open_summit, save_elsewhere, saved_summit }
+import ../steps { begin, ledger, show, spot_names, swap }
 
 with test_tabs
 
@@ -94,8 +93,7 @@ test "a guest is red in the face for just as long as he's slighted" {
 }
 
 test "just the rewritten guests are marked, each with what his card said that morning" {
-  (morning, demands) = costly_thursday()
-  tab = open_frugal(morning, agenda_of(:thursday, demands))
+  tab = open_costly_thursday()
   swap(tab, "Toasts", "An hour: Lull", "A word: nobody")
   expect tab.texts(css(".old-card")) == ["was An hour"]
   swap(tab, "Toasts", "Half an hour: Karsk", "Peacocks: Hrimm")
@@ -111,20 +109,19 @@ test "just the rewritten guests are marked, each with what his card said that mo
 
 test "a mark covers no prop, face, sash or plaque, at any ceremony" {
   set_time_limit(2m)
-  (morning, demands) = costly_thursday()
-  tab = open_frugal(morning, agenda_of(:thursday, demands))
-  var summit = json.decode<Summit>(tab.stored(:local, "summit") else panic("nothing is saved"))
+  tab = open_costly_thursday()
+  var summit = saved_summit(tab)
 
   // Everyone moves along one place, so that all five are marked.
-  var lineups = copy morning.lineups
-  for at, cards in morning.lineups {
+  var lineups = copy summit.plan.lineups
+  for at, cards in summit.plan.lineups {
     for guest in Court.all {
       lineups[at].apply(:to_place(guest, (cards.place_kept_for(guest) + 1) % 5))
     }
   }
 
   summit.arrange(lineups)
-  tab.store(:local, "summit", json.encode(summit))
+  save_elsewhere(tab, summit)
   tab.set_reduced_motion(true)
   tab.resize(each(320, 390, 600, 1024, 1280), 800)
   for ceremony in ["Gate", "Bows", "Fire", "Gifts", "Toasts", "Portrait"] {
