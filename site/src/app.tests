@@ -1,6 +1,6 @@
-import test_tabs { css, open_tab, wait }
+import test_tabs { css, open_tab }
 import ./saves { saved_text }
-import ./steps { begin, begin_on_phone, please_everyone_on_monday, reach_tuesday }
+import ./steps { begin, please_everyone_on_monday, reach_tuesday }
 
 with test_tabs
 
@@ -23,26 +23,6 @@ test "starting over asks first, and then forgets everything" {
   tab.click("Begin again")
   tab.click("Receive the ambassadors")
   expect tab.is_visible("Early: Lull") and tab.is_disabled("Undo")
-}
-
-test "guests can be swapped by the keyboard alone" {
-  tab = begin()
-  tab.press_in("First: Karsk", "enter")
-  tab.press("tab")
-  tab.press("enter")
-  expect tab.is_focused("Early: Karsk") and tab.is_visible("First: Lull")
-}
-
-test "on a phone, taps swap the guests, and an interrupted drag doesn't" {
-  tab = begin_on_phone(390, 800)
-  tab.finger_down("Early: Lull", 20.0, 80.0)
-  wait(1s)
-  tab.finger_move("First: Karsk", 20.0, 80.0)
-  expect tab.count(css(".dragged")) == 1
-  tab.cancel_touch()
-  tab.tap("Early: Lull")
-  tab.tap("Last: Hrimm")
-  expect tab.is_visible("First: Karsk") and tab.is_visible("Last: Lull")
 }
 
 test "a day's screens fit a phone" {

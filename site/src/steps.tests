@@ -48,6 +48,14 @@ pub fn spot_names(tab: BrowserTab) -> Text {
   List.filled_by(6, i => tab.name_of(css("#spot-{i}"))).join(", ")
 }
 
+// The spots' names at the gate of a new ordinary summit.
+pub const draft_gate =
+  "First: Karsk, Early: Lull, On time: Aubrenne, Late: Oum, Last: Hrimm, Peacocks: nobody"
+
+// The same, once Lull and Hrimm have traded places.
+pub const traded_gate =
+  "First: Karsk, Early: Hrimm, On time: Aubrenne, Late: Oum, Last: Lull, Peacocks: nobody"
+
 pub fn show(tab: BrowserTab, ceremony: Str) { tab.click(css("[role=tab]", showing: ceremony)) }
 
 pub fn swap(tab: BrowserTab, ceremony: Str, from: Str, to: Str) {

@@ -1,18 +1,62 @@
-// What a mouse or a finger does on the stage, when the hand isn't quick or steady.
+// What a key, a mouse or a finger does on the stage, even if the hand isn't quick or steady.
 import random { Rng }
 import test_tabs { BrowserTab, css, wait }
 import ../prose/names { card_name, court_name }
 import ../rules/plan { Lineup, Plan }
 import ../rules/protocol { Court, Place }
-import ../steps { begin, begin_on_phone, spot_names }
+import ../steps { begin, begin_on_phone, draft_gate, spot_names, traded_gate }
 
 with test_tabs
 
-const draft_gate =
-  "First: Karsk, Early: Lull, On time: Aubrenne, Late: Oum, Last: Hrimm, Peacocks: nobody"
+test "guests can be swapped by the keyboard alone" {
+  tab = begin()
+  tab.press_in("First: Karsk", "enter")
+  tab.press("tab")
+  tab.press("enter")
+  expect tab.is_focused("Early: Karsk") and tab.is_visible("First: Lull")
+}
 
-const traded_gate =
-  "First: Karsk, Early: Hrimm, On time: Aubrenne, Late: Oum, Last: Lull, Peacocks: nobody"
+test "a guest is let go by a second click, by Escape, or by a change of scene" {
+  tab = begin()
+  tab.click("Early: Lull")
+  expect tab.count(css(".held")) == 1
+  match each(0..3) {
+    0 => tab.click("Early: Lull")
+    1 => tab.press("escape")
+    else => {
+      tab.click("Bows")
+      tab.click("Gate")
+    }
+  }
+
+  expect tab.count(css(".held")) == 0
+  tab.click("Last: Hrimm")
+  expect spot_names(tab) == draft_gate
+}
+
+test "dragging a guest swaps him, and leaves nobody in hand" {
+  tab = begin()
+  tab.drag("Early: Lull", "Last: Hrimm")
+  expect tab.is_visible("Last: Lull") and tab.is_visible("Early: Hrimm")
+  expect tab.count(css(".held")) == 0
+}
+
+test "a drag changes nothing if it ends off the stage, where it began, or by Escape" {
+  tab = begin()
+  tab.point_at("Early: Lull", 20.0, 200.0)
+  tab.pointer_down()
+  tab.point_at("Last: Hrimm", 20.0, 200.0)
+  expect tab.count(css(".dragged")) == 1
+  match each(0..3) {
+    0 => tab.point_at(css("#ledger-karsk"), 20.0, 50.0)
+    1 => tab.point_at("Early: Lull", 40.0, 200.0)
+    else => tab.press("escape")
+  }
+
+  tab.pointer_up()
+  expect spot_names(tab) == draft_gate
+  expect tab.count(css(".held")) == 0
+}
 
 fn click_and_slip(tab: BrowserTab, target: Str, pixels: F64) {
   box = tab.bounding_box(target)
@@ -38,6 +82,18 @@ test "dragging a guest forgets the one who was chosen" {
   expect spot_names(tab)
     == "First: Hrimm, Early: Lull, On time: Aubrenne, Late: Oum, Last: Karsk, Peacocks: nobody"
   expect tab.count(css(".held")) == 0
+}
+
+test "on a phone, taps swap the guests, and an interrupted drag doesn't" {
+  tab = begin_on_phone(390, 800)
+  tab.finger_down("Early: Lull", 20.0, 80.0)
+  wait(1s)
+  tab.finger_move("First: Karsk", 20.0, 80.0)
+  expect tab.count(css(".dragged")) == 1
+  tab.cancel_touch()
+  tab.tap("Early: Lull")
+  tab.tap("Last: Hrimm")
+  expect tab.is_visible("First: Karsk") and tab.is_visible("Last: Lull")
 }
 
 test "a slow tap counts as a tap" {

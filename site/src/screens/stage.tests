@@ -1,20 +1,17 @@
+// What the stage shows. How it answers a press is in pressing.tests.
 import test_tabs { css }
 import ../rules/samples { summit_staged }
 import ../saves { open_costly_thursday, open_summit, save_elsewhere, saved_summit }
-import ../steps { begin, ledger, show, spot_names, swap }
+import ../steps { begin, draft_gate, ledger, show, spot_names, swap, traded_gate }
 
 with test_tabs
-
-const draft_gate =
-  "First: Karsk, Early: Lull, On time: Aubrenne, Late: Oum, Last: Hrimm, Peacocks: nobody"
 
 test "choosing a guest shows what each place is worth to him, and choosing a place swaps" {
   tab = begin()
   tab.click("Early: Lull")
   expect tab.texts(css(".worth")) == ["+0", "+2", "+4", "+6", "+8"]
   tab.click("Last: Hrimm")
-  expect spot_names(tab)
-    == "First: Karsk, Early: Hrimm, On time: Aubrenne, Late: Oum, Last: Lull, Peacocks: nobody"
+  expect spot_names(tab) == traded_gate
   expect tab.attribute(css("#actor-lull"), "style") == "left: 71.5%;"
   expect ledger(tab, :lull) == "Lull 11, Oum 10, Aubrenne 5, Hrimm 2, Karsk 2"
   tab.reload()
@@ -40,48 +37,6 @@ test "a guest among the peacocks neither counts the ceremony nor is counted in i
   tab.click("Peacocks: Lull")
   tab.click("Early: nobody")
   expect spot_names(tab) == draft_gate
-}
-
-test "a guest is let go by a second click, by Escape, or by a change of scene" {
-  tab = begin()
-  tab.click("Early: Lull")
-  expect tab.count(css(".held")) == 1
-  match each(0..3) {
-    0 => tab.click("Early: Lull")
-    1 => tab.press("escape")
-    else => {
-      tab.click("Bows")
-      tab.click("Gate")
-    }
-  }
-
-  expect tab.count(css(".held")) == 0
-  tab.click("Last: Hrimm")
-  expect spot_names(tab) == draft_gate
-}
-
-test "dragging a guest swaps him, and leaves nobody in hand" {
-  tab = begin()
-  tab.drag("Early: Lull", "Last: Hrimm")
-  expect tab.is_visible("Last: Lull") and tab.is_visible("Early: Hrimm")
-  expect tab.count(css(".held")) == 0
-}
-
-test "a drag changes nothing if it ends off the stage, where it began, or by Escape" {
-  tab = begin()
-  tab.point_at("Early: Lull", 20.0, 200.0)
-  tab.pointer_down()
-  tab.point_at("Last: Hrimm", 20.0, 200.0)
-  expect tab.count(css(".dragged")) == 1
-  match each(0..3) {
-    0 => tab.point_at(css("#ledger-karsk"), 20.0, 50.0)
-    1 => tab.point_at("Early: Lull", 40.0, 200.0)
-    else => tab.press("escape")
-  }
-
-  tab.pointer_up()
-  expect spot_names(tab) == draft_gate
-  expect tab.count(css(".held")) == 0
 }
 
 test "a guest is red in the face for just as long as he's slighted" {
