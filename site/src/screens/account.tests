@@ -1,4 +1,4 @@
-import test_tabs { BrowserTab, css }
+import test_tabs { BrowserTab, css, open_tab }
 import ../rules/samples { frugal_monday, summit_after, won_alone }
 import ../saves { open_summit, save_elsewhere, saved_summit }
 import ../steps { appease_everyone_on_monday, follow_advice, please_everyone_on_monday, swap }
@@ -76,6 +76,19 @@ test "merely opening the advice counts, after a warning, and nothing erases it" 
   finish(tab)
   expect row(tab, 0) == ["Monday", "7", "7", "Yes", "Asked"]
   expect tab.count(css(".closing")) == 0
+}
+
+test "a new day begins with the chamberlain unasked, and nothing to undo or put back" {
+  set_time_limit(2m)
+  tab = open_tab("/")
+  tab.click("Begin a frugal summit")
+  follow_advice(tab)
+  expect tab.texts(css("#caution")) == ["The Duchess’s account says that you asked him today."]
+  tab.click("Hold the ceremonies")
+  tab.click("Send the couriers")
+  tab.click("Prepare the afternoon")
+  expect tab.texts(css("#caution")) == ["Even opening his advice goes in the Duchess’s account."]
+  expect tab.is_disabled("Undo") and tab.is_disabled("Put the morning’s cards back")
 }
 
 test "each day has its own line, and advice on any one of them forfeits the closing line" {

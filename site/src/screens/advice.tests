@@ -3,7 +3,9 @@ import test_tabs { BrowserTab, css, open_tab }
 import ../rules/protocol { Ceremony }
 import ../rules/samples { hardest_thursday, summit_staged }
 import ../saves { made_up_save, open_costly_thursday, open_save, open_summit, saved_text }
-import ../steps { begin, follow_advice, please_everyone_on_monday, spot_names, swap }
+import ../steps {
+  begin, begin_on_phone, follow_advice, please_everyone_on_monday, show, spot_names, swap,
+}
 
 with test_tabs
 
@@ -111,6 +113,25 @@ test "on a phone held sideways, his move is made in sight, with its ceremony and
   tab.click("Arrange it so")
   expect ["#stage", "[aria-selected=true]", ":focus"].all(part => is_in_sight(tab, part, 390))
   expect tab.is_focused("{place}: {guest}")
+}
+
+test "on a phone held sideways, Undo takes back his move without scrolling to the stage" {
+  set_time_limit(2m)
+  tab = begin_on_phone(844, 390)
+  please_everyone_on_monday(tab)
+  swap(tab, "Gate", "Last: Lull", "Peacocks: nobody")
+  show(tab, "Fire")
+  tab.tap("Ask the old chamberlain")
+  expect tab.has_text(css(".remark"), "is 1 card away")
+  expect tab.texts(css("dialog dd")) == ["Lull", "The arrivals", "Last"]
+  tab.tap("Arrange it so")
+  expect tab.is_focused("Last: Lull") and is_in_sight(tab, "#stage", 390)
+
+  tab.scroll_by(css("#stage"), 0.0, 450.0)
+  before = scrolled(tab)
+  tab.tap("Undo")
+  expect tab.is_visible("Peacocks: Lull")
+  expect scrolled(tab) == before and not is_in_sight(tab, "#stage", 390)
 }
 
 test "where the stage is in sight already, his move neither scrolls nor takes the focus" {

@@ -3,7 +3,9 @@ import ../prose/answers { terms }
 import ../rules/ranking { puts_everyone_first, slights_nobody }
 import ../rules/samples { Staging, frugal_monday, summit_staged }
 import ../saves { open_summit }
-import ../steps { begin, reach_tuesday, swap }
+import ../steps {
+  begin, please_everyone_on_monday, reach_tuesday, show, spot_names, swap, traded_gate,
+}
 
 with test_tabs
 
@@ -16,6 +18,19 @@ test "Undo takes back one move at a time, and shows the ceremony that it was in"
   expect tab.is_visible("A nod: Oum")
   tab.click("Undo")
   expect tab.is_visible("Early: Lull") and tab.is_disabled("Undo")
+}
+
+test "Undo outlasts a rehearsal, but not a reload" {
+  tab = begin()
+  please_everyone_on_monday(tab)
+  show(tab, "Gate")
+  tab.click("Hold the ceremonies")
+  tab.click("Stage the day again")
+  tab.click("Undo")
+  expect spot_names(tab)
+    == "By the fire: Oum, Warm: Lull, Mild: Karsk, Chilly: Aubrenne, In the draft: Hrimm, Peacocks: nobody"
+  tab.reload()
+  expect spot_names(tab) == traded_gate and tab.is_disabled("Undo")
 }
 
 test "Undo doesn't reach back into yesterday" {

@@ -144,3 +144,45 @@ test "a historian whose ambassador had nothing to boast of tells what earned him
     == ["The Count arrived on time. Those who are early are, in effect, the staff."]
   expect tab.has_text(css("#history-lull .footnote"), "ranks Aubrenne as his equal")
 }
+
+test "a letter has a moral after its last place, and a history has one after each" {
+  tab = open_save(made_up_save(:night, Agenda(:thursday).solution, Agenda(:thursday)))
+  facts: List<Text> = [
+    "received a bow to the floor, while Oum received one raised eyebrow.",
+    "was given an elephant, while Oum was given a thimble.",
+    "was toasted for half an hour, while Hrimm was toasted in one word.",
+    // Oum, at the far left, fared as badly, but Hrimm is earlier in the courts' order.
+    "was painted in the very center, while Hrimm was painted at the far right.",
+  ]
+  expect tab.texts(css("#letter-aubrenne .news")) == [
+    "I {facts[0]}",
+    "I {facts[1]}",
+    "I {facts[2]}",
+    "I {facts[3]} The sun is not found at the edge of things.",
+  ]
+
+  tab.click("Sign the treaty")
+  history: List<Text> = [
+    "The Marquis {facts[0]} Rank is measured in other people’s spines.",
+    "The Marquis {facts[1]} It is the size that counts, and not the thought.",
+    "The Marquis {facts[2]} Great subjects take time.",
+    "The Marquis {facts[3]} The sun is not found at the edge of things.",
+  ]
+  expect tab.texts(css("#history-aubrenne .evidence")) == [history.join(" ")]
+}
+
+test "neither a letter nor a history draws a moral from the peacocks" {
+  var plan = Agenda(:thursday).solution
+  plan.apply(:portrait, :to_garden(:aubrenne))
+  tab = open_save(made_up_save(:night, plan, Agenda(:thursday)))
+  expect tab.texts(css("#letter-aubrenne .news"))[2..] == [
+    "I was toasted for half an hour, while Hrimm was toasted in one word. Great subjects take time.",
+    "During the portrait, I alone was shown the peacocks.",
+  ]
+
+  tab.click("Sign the treaty")
+  expect tab.has_text(css("#history-aubrenne figcaption"), "Aubrenne 15, Lull 8, Karsk 8,")
+  expect tab.texts(css("#history-aubrenne .evidence"))[0].ends_with(
+    "Great subjects take time. During the portrait, the Marquis alone was shown the peacocks."
+  )
+}

@@ -5,6 +5,7 @@ import ../prose/names { card_name, court_name }
 import ../rules/plan { Lineup, Plan }
 import ../rules/protocol { Court, Place }
 import ../steps { begin, begin_on_phone, draft_gate, spot_names, traded_gate }
+import ./hand { Hand }
 
 with test_tabs
 
@@ -84,6 +85,25 @@ test "dragging a guest forgets the one who was chosen" {
   expect tab.count(css(".held")) == 0
 }
 
+test "a right click neither moves a guest nor lets go of the one who is chosen" {
+  tab = begin()
+  tab.click("Early: Lull")
+  tab.right_click("Last: Hrimm")
+  expect spot_names(tab) == draft_gate and tab.is_disabled("Undo")
+  expect tab.texts(css(".held .sash")) == ["Lull"]
+  tab.click("Last: Hrimm")
+  expect spot_names(tab) == traded_gate
+}
+
+// A page test has no middle button, so this gives the hand the events that one would send.
+test "the middle button begins no press, and spoils no click" {
+  var hand = Hand()
+  _ = hand.click(:place(1), :lull, is_by_key: false)
+  hand.press_on(:place(4), :hrimm, PointerEvent { button: 1 })
+  expect not hand.is_pressed() and hand.held() == :lull
+  expect hand.click(:place(4), :hrimm, is_by_key: false) == :to_place(:lull, 4)
+}
+
 test "on a phone, taps swap the guests, and an interrupted drag doesn't" {
   tab = begin_on_phone(390, 800)
   tab.finger_down("Early: Lull", 20.0, 80.0)
@@ -112,6 +132,18 @@ test "a finger that sets off sideways drags at once" {
   expect tab.count(css("#actor-lull.dragged")) == 1
   tab.finger_up()
   expect spot_names(tab) == traded_gate and tab.count(css(".held")) == 0
+}
+
+test "a second finger's tap in the midst of a drag does nothing" {
+  tab = begin_on_phone(390, 800)
+  tab.finger_down("Early: Lull", 20.0, 80.0)
+  tab.finger_move("Last: Hrimm", 20.0, 80.0)
+  tab.finger_down("First: Karsk", 20.0, 80.0, finger: 2)
+  tab.finger_up(finger: 2)
+  tab.finger_up()
+  expect spot_names(tab) == traded_gate and tab.count(css(".held")) == 0
+  tab.click("Undo")
+  expect spot_names(tab) == draft_gate and tab.is_disabled("Undo")
 }
 
 test "a finger that sets off upward scrolls, and neither moves nor chooses anyone" {
