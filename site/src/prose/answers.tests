@@ -1,4 +1,5 @@
 import ../rules/demands { Wish }
+import ../rules/plan { Move }
 import ../rules/replies { agenda_after }
 import ../rules/samples { agreeable_afternoon, happy_monday, middling_monday }
 import ./letters { news }
@@ -22,7 +23,7 @@ test "a court complains of silence only if the dispatch was silent" {
   var plan = happy_monday()
   expect grounds(demand, plan)
     == "But by your own account, the fireside tea left room for improvement."
-  plan.apply(:fire, :to_place(:lull, 3))
+  plan.apply(:fire, Move { guest: :lull, place: 3 })
   expect grounds(demand, plan) == "But you are strangely silent about the fireside tea."
 }
 
@@ -134,11 +135,11 @@ fn placings(ceremony: Ceremony, one: Court, other: Court) -> List<Plan> {
     for second in 0..5 {
       if first == second { continue }
       var plan = Plan.draft(:thursday)
-      plan.apply(ceremony, :to_place(one, first))
-      plan.apply(ceremony, :to_place(other, second))
+      plan.apply(ceremony, Move { guest: one, place: first })
+      plan.apply(ceremony, Move { guest: other, place: second })
       plans.push(plan)
       for guest in Court.all {
-        plan.apply(ceremony, :to_garden(guest))
+        plan.apply(ceremony, Move { guest, place: none })
         plans.push(plan)
       }
     }

@@ -44,13 +44,7 @@ pub fn step_toward(stage: Plan, goal: Plan) -> Step? {
 
   ceremony = try Ceremony.all.first_where(at => cards_apart_at(stage, goal, at) > 0)
   guest = try Court.all.first_where(court => is_rewritten(stage, goal, ceremony, court))
-  move: Move = if goal.place_of(ceremony, guest) is some(place) {
-    :to_place(guest, place)
-  } else {
-    :to_garden(guest)
-  }
-
-  step = Step { ceremony, move }
+  step = Step { ceremony, move: Move { guest, place: goal.place_of(ceremony, guest) } }
   spec after = step.taken_from(stage)
   prove not is_rewritten(after, goal, ceremony, guest)
   prove every other: Court {

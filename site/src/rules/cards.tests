@@ -5,11 +5,11 @@ test "a card counts while it differs, however many moves that took" {
   morning = Plan.draft(:monday)
   var stage = copy morning
   moves: List<(Move, Int)> = [
-    (:to_place(:aubrenne, 0), 2),
-    (:to_place(:karsk, 1), 3),
-    (:to_garden(:hrimm), 4),
-    (:to_place(:oum, 4), 5),
-    (:to_place(:oum, 3), 4),
+    (Move { guest: :aubrenne, place: 0 }, 2),
+    (Move { guest: :karsk, place: 1 }, 3),
+    (Move { guest: :hrimm, place: none }, 4),
+    (Move { guest: :oum, place: 4 }, 5),
+    (Move { guest: :oum, place: 3 }, 4),
   ]
 
   for (move, cards) in moves {
@@ -20,14 +20,14 @@ test "a card counts while it differs, however many moves that took" {
 
 test "a guest who stays with the peacocks keeps his card, though his empty place is taken" {
   var morning = Plan.draft(:monday)
-  morning.apply(:gate, :to_garden(:hrimm))
-  stage = Step { ceremony: :gate, move: :to_place(:oum, 4) }.taken_from(morning)
+  morning.apply(:gate, Move { guest: :hrimm, place: none })
+  stage = Step { ceremony: :gate, move: Move { guest: :oum, place: 4 } }.taken_from(morning)
   expect Court.all.filter(guest => is_rewritten(morning, stage, :gate, guest)) == [Court.oum]
 }
 
 test "a ceremony has no cards until the day that adds it" {
   morning = Plan.draft(Day.all[each(0..4)])
-  stage = Step { ceremony: :toasts, move: :to_garden(:oum) }.taken_from(morning)
+  stage = Step { ceremony: :toasts, move: Move { guest: :oum, place: none } }.taken_from(morning)
   expect cards_apart(morning, stage) == [0, 0, 1, 1][Int(morning.day)]
 }
 

@@ -1,3 +1,4 @@
+import ./plan { Move }
 import ./samples { happy_monday }
 
 fn lull_gets(wish: Wish, plan: Plan) -> Bool {
@@ -14,8 +15,8 @@ test "second from the fire meets some wishes and not others" {
 
 test "a rival in the garden is banished, but neither outdone nor a neighbor" {
   var plan = happy_monday()
-  plan.apply(:fire, :to_place(:lull, 0))
-  plan.apply(:fire, :to_garden(:hrimm))
+  plan.apply(:fire, Move { guest: :lull, place: 0 })
+  plan.apply(:fire, Move { guest: :hrimm, place: none })
   expect lull_gets(:banish(:hrimm), plan) and lull_gets(:best_place, plan)
   expect not lull_gets(:outdo(:hrimm), plan) and not lull_gets(:beside(:hrimm), plan)
 }

@@ -1,4 +1,4 @@
-import ./plan { Lineup }
+import ./plan { Lineup, Move }
 import ./protocol { Day }
 import ./samples { agreeable_afternoon, careless_afternoon, happy_monday }
 
@@ -14,7 +14,7 @@ test "a contented ambassador boasts of his place, and leaves out who did better"
 
 test "he is silent about a ceremony that went badly" {
   var plan = happy_monday()
-  plan.apply(:fire, :to_place(:lull, 3))
+  plan.apply(:fire, Move { guest: :lull, place: 3 })
   expect Dispatch(plan, :lull).standing == :first
   expect Dispatch(plan, :lull).about(:fire).is_empty()
 }
@@ -31,7 +31,7 @@ test "with nothing to boast of, he gives the earliest of the places that earned 
 
 test "of a ceremony that he missed, he reports only that he missed it" {
   var plan = happy_monday()
-  plan.apply(:fire, :to_garden(:lull))
+  plan.apply(:fire, Move { guest: :lull, place: none })
   absence = Event { ceremony: :fire, guest: :lull, place: none }
   expect Dispatch(plan, :lull).about(:fire) == [absence]
   expect left_unsaid(plan, :lull).is_empty()

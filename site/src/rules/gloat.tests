@@ -1,5 +1,5 @@
 import ./customs { custom_of }
-import ./plan { Lineup }
+import ./plan { Lineup, Move }
 import ./protocol { Day }
 import ./ranking { standing }
 import ./samples { agreeable_afternoon, careless_afternoon, happy_monday }
@@ -7,7 +7,7 @@ import ./samples { agreeable_afternoon, careless_afternoon, happy_monday }
 // Karsk has gone from halfway to the door to the draft.
 fn drafty_tuesday() -> Plan {
   var tuesday = Plan { ..happy_monday(), day: :tuesday }
-  tuesday.apply(:fire, :to_place(:karsk, 4))
+  tuesday.apply(:fire, Move { guest: :karsk, place: 4 })
   tuesday
 }
 
@@ -16,25 +16,25 @@ const karsk_halfway = Event { ceremony: :fire, guest: :karsk, place: 2 }
 test "he doesn't gloat over a ceremony that he missed yesterday, though one who saw it does" {
   var monday = happy_monday()
   expect greatest_fall(monday, drafty_tuesday(), :hrimm) == karsk_halfway
-  monday.apply(:fire, :to_garden(:hrimm))
+  monday.apply(:fire, Move { guest: :hrimm, place: none })
   expect greatest_fall(monday, drafty_tuesday(), :hrimm) is none
   expect greatest_fall(monday, drafty_tuesday(), :lull) == karsk_halfway
 }
 
 test "a greater fall that he didn't see gives way to a lesser one that he did" {
   var monday = happy_monday(), tuesday = drafty_tuesday()
-  tuesday.apply(:gate, :to_place(:oum, 4))
+  tuesday.apply(:gate, Move { guest: :oum, place: 4 })
   expect greatest_fall(monday, tuesday, :hrimm) == karsk_halfway
-  monday.apply(:fire, :to_garden(:hrimm))
+  monday.apply(:fire, Move { guest: :hrimm, place: none })
   expect greatest_fall(monday, tuesday, :hrimm) == Event { ceremony: :gate, guest: :oum, place: 3 }
 }
 
 test "the peacocks are no place to fall from, or to" {
   var monday = happy_monday(), tuesday = drafty_tuesday()
   if each(false, true) {
-    monday.apply(:fire, :to_garden(:karsk))
+    monday.apply(:fire, Move { guest: :karsk, place: none })
   } else {
-    tuesday.apply(:fire, :to_garden(:karsk))
+    tuesday.apply(:fire, Move { guest: :karsk, place: none })
   }
 
   expect standing(tuesday, :hrimm) == :first and greatest_fall(monday, tuesday, :hrimm) is none

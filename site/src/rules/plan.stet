@@ -10,15 +10,15 @@ pub type Lineup { places: [Place; 5], pub readonly away: Court? }
 
 pub Lineup is Json
 
-// A guest either takes a place, or is led off to see the peacocks.
-pub type Move = to_place(Court, Place) | to_garden(Court)
+// A guest takes a place, or if that's none, is led off to see the peacocks.
+pub data Move { guest: Court, place: Place? }
 
 pub fn Lineup.new() -> Lineup { Lineup { places: [0, 1, 2, 3, 4], away: none } }
 
 // `order` lists the guests from place 0 to place 4.
 pub fn Lineup.in_order(order: [Court; 5], away: Court? = none) -> Lineup {
   var lineup = Lineup()
-  for place, guest in order { lineup.apply(:to_place(guest, place)) }
+  for place, guest in order { lineup.apply(Move { guest, place }) }
   lineup.away = away
   lineup
 }
@@ -56,34 +56,34 @@ pub fn Lineup.place_of(self, guest: Court) -> Place? {
   if @away == guest { none } else { @place_kept_for(guest) }
 }
 
-// Whoever had the place gets the mover's old one. The garden takes one guest at a time, so whoever
-// was there comes back.
+// Whoever had the place gets the mover's old one. The peacocks see one guest at a time, so whoever
+// was with them comes back.
 pub fn Lineup.apply(edit self, move: Move) {
-  claim match move {
-    :to_place(guest, place) => @place_of(guest) == place
-    :to_garden(guest) => @away == guest and @places == old @places
-  }
+  claim @place_of(move.guest) == move.place
+  claim if move.place is none { @away == move.guest and @places == old @places }
 
-  // It's a trade, so nobody else moves, or comes in from the garden.
-  claim if move is :to_place(guest, place) {
+  // It's a trade, so nobody else moves, or comes back from the peacocks.
+  claim if move.place is some(place) {
     every other: Court {
       had = old @place_kept_for(other)
-      other == guest
-        or (@place_kept_for(other) == if had == place { old @place_kept_for(guest) } else { had }
+      other == move.guest
+        or (@place_kept_for(other)
+            == if had == place { old @place_kept_for(move.guest) } else { had }
           and (@away == other) == (old @away == other))
     }
   }
 
-  match move {
-    :to_place(guest, place) => {
-      var places = @places
-      if places.find(place) is some(holder) { places[holder] = places[Int(guest)] }
-      places[Int(guest)] = place
-      @places = places
-      if @away == guest { @away = none }
-    }
-    :to_garden(guest) => @away = guest
+  guest = move.guest
+  place = move.place else {
+    @away = guest
+    return
   }
+
+  var places = @places
+  if places.find(place) is some(holder) { places[holder] = places[Int(guest)] }
+  places[Int(guest)] = place
+  @places = places
+  if @away == guest { @away = none }
 }
 
 // One afternoon. It has a lineup for every ceremony, but only those that its day holds take place.

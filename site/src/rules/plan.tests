@@ -2,24 +2,24 @@ fn places(lineup: Lineup) -> List<Place?> { Court.all.map(guest => lineup.place_
 
 test "a guest who takes a place trades with its holder" {
   var lineup = Lineup()
-  lineup.apply(:to_place(:oum, 1))
+  lineup.apply(Move { guest: :oum, place: 1 })
   expect places(lineup) == [0, 4, 2, 3, 1]
 }
 
 test "the garden takes one guest at a time" {
   var lineup = Lineup()
-  lineup.apply(:to_garden(:lull))
+  lineup.apply(Move { guest: :lull, place: none })
   expect places(lineup) == [0, none, 2, 3, 4]
-  lineup.apply(:to_garden(:karsk))
+  lineup.apply(Move { guest: :karsk, place: none })
   expect places(lineup) == [0, 1, 2, none, 4]
 }
 
 test "taking an empty place leaves its owner in the garden, until he is given one" {
   var lineup = Lineup()
-  lineup.apply(:to_garden(:aubrenne))
-  lineup.apply(:to_place(:hrimm, 0))
+  lineup.apply(Move { guest: :aubrenne, place: none })
+  lineup.apply(Move { guest: :hrimm, place: 0 })
   expect places(lineup) == [none, 1, 0, 3, 4]
-  lineup.apply(:to_place(:aubrenne, 4))
+  lineup.apply(Move { guest: :aubrenne, place: 4 })
   expect places(lineup) == [4, 1, 0, 3, 2]
 }
 

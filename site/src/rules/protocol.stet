@@ -10,6 +10,7 @@ Ceremony is Json
 
 // Every ceremony has five places in a row. Place 0 is the first to arrive, the deepest bow, the
 // seat nearest the fire, the largest gift, the longest toast and the left edge of the portrait.
+// A guest who is with the peacocks has no place, so where a guest is, or is to go, is a `Place?`.
 pub type Place = Int where 0 <= it <= 4
 
 // Each day repeats the ceremonies of the day before, and adds one.

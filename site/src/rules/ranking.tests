@@ -1,3 +1,4 @@
+import ./plan { Move }
 import ./samples { happy_monday }
 
 fn tallies(plan: Plan, judge: Court) -> List<Int> {
@@ -27,17 +28,17 @@ test "the gifts, the toasts and the portrait count by Thursday" {
 
 test "a slight that he didn't see doesn't count" {
   var plan = happy_monday()
-  plan.apply(:bows, :to_place(:karsk, 0))
+  plan.apply(:bows, Move { guest: :karsk, place: 0 })
   expect standing(plan, :aubrenne) == :below(:karsk)
   expect not slights_nobody(plan)
 
-  plan.apply(:bows, :to_garden(:aubrenne))
+  plan.apply(:bows, Move { guest: :aubrenne, place: none })
   expect tallies(plan, :aubrenne) == [0, 0, 0, 0, 0]
   expect slights_nobody(plan) and not puts_everyone_first(plan)
 }
 
 test "a guest who is away earns nothing from those who stayed" {
   var plan = happy_monday()
-  plan.apply(:bows, :to_garden(:karsk))
+  plan.apply(:bows, Move { guest: :karsk, place: none })
   expect tallies(plan, :aubrenne) == [8, 4, 2, 0, 0]
 }

@@ -2,7 +2,7 @@
 import random { Rng }
 import ./agenda { Agenda }
 import ./demands { Demand }
-import ./plan { Lineup, Plan }
+import ./plan { Lineup, Move, Plan }
 import ./protocol { Ceremony, Court, Day }
 import ./ranking { slights_nobody }
 import ./search { propose }
@@ -146,10 +146,7 @@ fn wander_within(agenda: Agenda, seed: Int) -> Plan {
 pub fn meddle(edit plan: Plan, edit rng: Rng) {
   ceremony = Ceremony.all[rng.below(6)]
   guest = Court.all[rng.below(5)]
-  plan.apply(
-    ceremony,
-    if rng.chance(0.15) { :to_garden(guest) } else { :to_place(guest, rng.below(5)) },
-  )
+  plan.apply(ceremony, Move { guest, place: if rng.chance(0.15) { none } else { rng.below(5) } })
 }
 
 // The ways in which an afternoon can turn out.

@@ -30,7 +30,7 @@ pub fn propose(start: Plan, demands: [Demand], edit rng: Rng) -> Plan {
 
 fn random_move(edit rng: Rng) -> Move {
   guest = Court.all[rng.below(Court.all.size)]
-  if rng.chance(0.1) { :to_garden(guest) } else { :to_place(guest, rng.below(5)) }
+  Move { guest, place: if rng.chance(0.1) { none } else { rng.below(5) } }
 }
 
 // An unmet demand outweighs the honor that's lost by any one move that meets it.

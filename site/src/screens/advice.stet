@@ -4,7 +4,7 @@ import ../art/figures { Figure }
 import ../prose/names { capitalized, card_count, card_name, ceremony_name, court_name }
 import ../rules/cards { Step }
 import ../rules/chamberlain { Counsel }
-import ../rules/protocol { Court, Place }
+import ../rules/plan { Move }
 
 pub view Advice(counsel: Counsel, on.accept, on.close) {
   <dialog.Dialog aria-label="The old chamberlain’s advice" on.close={on.close()}>
@@ -28,10 +28,7 @@ pub view Advice(counsel: Counsel, on.accept, on.close) {
 }
 
 view Suggestion(step: Step) {
-  (guest, place): (Court, Place?) = match step.move {
-    :to_place(guest, place) => (guest, place)
-    :to_garden(guest) => (guest, none)
-  }
+  Move { guest, place } = step.move
 
   <div class="suggestion paper">
     <Figure court={guest}/>

@@ -11,7 +11,7 @@ import ./advice { Advice }
 import ./checklist { Checklist }
 import ./ledger { Ledger }
 import ./purse { Purse }
-import ./spot { destination }
+import ./spot { spot_id }
 import ./stage { Stage }
 
 pub view Afternoon() {
@@ -86,7 +86,7 @@ action arrange_it_so() {
     Window.scroll_into_view("stage")
   }
 
-  Window.focus(destination(step.move).id())
+  Window.focus(spot_id(step.move.place))
 }
 
 view Controls() {

@@ -1,7 +1,7 @@
 import test_tabs { BrowserTab, css }
 import ../prose/reader { read_account, read_clause_about }
 import ../rules/agenda { Agenda }
-import ../rules/plan { Lineup }
+import ../rules/plan { Lineup, Move }
 import ../rules/samples { summit_after }
 import ../saves { made_up_save, open_save, open_summit }
 import ../steps { begin, follow_advice, please_everyone_on_monday, swap, true_ledger }
@@ -51,7 +51,7 @@ test "a history's facts and picture come from Thursday as it was staged" {
 test "a tie is signed, and is explained away in a footnote" {
   var plan = Agenda(:thursday).solution
   for ceremony in [Ceremony.bows, :gifts, :toasts, :portrait] {
-    plan.apply(ceremony, :to_garden(:aubrenne))
+    plan.apply(ceremony, Move { guest: :aubrenne, place: none })
   }
 
   tab = open_signed(plan)
@@ -173,7 +173,7 @@ test "a letter has a moral after its last place, and a history has one after eac
 
 test "neither a letter nor a history draws a moral from the peacocks" {
   var plan = Agenda(:thursday).solution
-  plan.apply(:portrait, :to_garden(:aubrenne))
+  plan.apply(:portrait, Move { guest: :aubrenne, place: none })
   tab = open_save(made_up_save(:night, plan, Agenda(:thursday)))
   expect tab.texts(css("#letter-aubrenne .news"))[2..] == [
     "I was toasted for half an hour, while Hrimm was toasted in one word. Great subjects take time.",

@@ -1,8 +1,7 @@
 // Whom the player has in hand, and what each press on the stage comes to. A pointer's events all go
 // to the spot where it was pressed, so their positions are measured from that spot's corner.
 import ../rules/plan { Move }
-import ../rules/protocol { Court }
-import ./spot { Spot }
+import ../rules/protocol { Court, Place }
 
 // A press is still until it has moved this many pixels.
 const mouse_slack = 5.0
@@ -13,7 +12,7 @@ type Grip = still | wandering | lifted
 
 data Press {
   start: PointerEvent,
-  spot: Spot,
+  place: Place?,
   guest: Court?,
   grip: Grip = :still,
   has_left_spot: Bool = false,
@@ -51,17 +50,17 @@ pub fn Hand.is_finger_still(self) -> Bool {
 }
 
 // Only the main button counts, and only one pointer at a time.
-pub fn Hand.press_on(edit self, spot: Spot, guest: Court?, event: PointerEvent) {
+pub fn Hand.press_on(edit self, place: Place?, guest: Court?, event: PointerEvent) {
   claim @chosen == old @chosen
   claim if event.button == 0 and not old @is_pressed() {
     @press is some(press)
-      and press.spot == spot
+      and press.place == place
       and press.guest == guest
       and not press.has_left_spot
   }
 
   if event.button != 0 or (@is_pressed() and not @is_pressed_by(event)) { return }
-  @press = Press { start: event, spot, guest }
+  @press = Press { start: event, place, guest }
   @is_click_spent = false
 }
 
@@ -98,12 +97,13 @@ fn is_within_spot(event: PointerEvent) -> Bool {
   0.0 <= event.x <= event.width and 0.0 <= event.y <= event.height
 }
 
-// Ends the press over `target`, which is none off the stage. A still one is left to its click.
-pub fn Hand.release(edit self, target: Spot?) -> Move? {
+// Ends the press over `target`. A still one is left to its click.
+pub fn Hand.release(edit self, target: Place?, is_on_stage: Bool) -> Move? {
   // A drag moves the guest who was pressed, whoever had been chosen, and leaves nobody in hand.
   claim if old @press is some(press) and press.grip != :still and press.has_left_spot {
     if press.guest is some(guest) {
-      result == target.map(spot => spot.move(guest)) and @held() is none
+      @held() is none
+        and if is_on_stage { result == Move { guest, place: target } } else { result is none }
     } else {
       result is none and @chosen == old @chosen
     }
@@ -111,17 +111,19 @@ pub fn Hand.release(edit self, target: Spot?) -> Move? {
 
   press = @press.take() else return none
   if press.grip == :still { return none }
-  if not press.has_left_spot { return @choose(press.spot, press.guest) }
+  if not press.has_left_spot { return @choose(press.place, press.guest) }
   guest = try press.guest
   @chosen = none
-  (try target).move(guest)
+  if is_on_stage { Move { guest, place: target } } else { none }
 }
 
 // The browser has taken the press over, as it does to scroll. Whoever was chosen still is.
 pub fn Hand.cancel(edit self) {
   // Nothing that's left of the press can move or choose anyone.
-  claim every spot: Spot {
-    every guest: Court { ending(self, spot, guest, spot) == (none, none, old @chosen) }
+  claim every place: Place? {
+    every guest: Court {
+      ending(self, place, guest, place, true) == (none, none, old @chosen)
+    }
   }
 
   @press = none
@@ -133,36 +135,42 @@ pub fn Hand.let_go(edit self) {
   @press = none
 }
 
-pub fn Hand.click(edit self, spot: Spot, guest: Court?, is_by_key: Bool) -> Move? {
+pub fn Hand.click(edit self, place: Place?, guest: Court?, is_by_key: Bool) -> Move? {
   if @is_pressed() { return none }
   if replace(edit @is_click_spent, false) and not is_by_key { return none }
-  @choose(spot, guest)
+  @choose(place, guest)
 }
 
-fn Hand.choose(edit self, spot: Spot, guest: Court?) -> Move? {
-  if @chosen.take() is some(chosen) { return spot.move(chosen) }
+fn Hand.choose(edit self, place: Place?, guest: Court?) -> Move? {
+  if @chosen.take() is some(chosen) { return Move { guest: chosen, place } }
   @chosen = guest
   none
 }
 
 // The moves that a release and the browser's click after it make, and whom they leave in hand.
-spec fn ending(before: Hand, spot: Spot, guest: Court?, target: Spot?) -> (Move?, Move?, Court?) {
+spec fn ending(
+  before: Hand,
+  place: Place?,
+  guest: Court?,
+  target: Place?,
+  is_on_stage: Bool,
+) -> (Move?, Move?, Court?) {
   var hand = before
-  released = hand.release(target)
-  clicked = hand.click(spot, guest, is_by_key: false)
+  released = hand.release(target, is_on_stage)
+  clicked = hand.click(place, guest, is_by_key: false)
   (released, clicked, hand.held())
 }
 
 // A press makes at most one move. If it stayed within its spot, it's a click there, however it
 // slipped and however long it lasted.
-pub proof fn a_press_counts_once(hand: Hand, target: Spot?) {
+pub proof fn a_press_counts_once(hand: Hand, target: Place?, is_on_stage: Bool) {
   claim if hand.press is some(press) {
-    (released, clicked, held) = ending(hand, press.spot, press.guest, target)
+    (released, clicked, held) = ending(hand, press.place, press.guest, target, is_on_stage)
     made = if released is none { clicked } else { released }
     (released is none or clicked is none)
       and if not press.has_left_spot {
         if hand.chosen is some(chosen) {
-          made == press.spot.move(chosen) and held is none
+          made == Move { guest: chosen, place: press.place } and held is none
         } else {
           made is none and held == press.guest
         }

@@ -5,6 +5,7 @@ import ../prose/reader { is_fair_reading, read_account }
 import ../rules/agenda { Agenda }
 import ../rules/demands { Demand }
 import ../rules/dispatch { Dispatch }
+import ../rules/plan { Move }
 import ../rules/samples { summit_after }
 import ../saves { made_up_save, open_save, open_summit }
 import ../steps { begin, please_everyone_on_monday, reach_tuesday, swap }
@@ -33,7 +34,7 @@ test "the replies' demands become Tuesday's conditions, and Monday's plan meets 
 test "a demand is explained, holds up the couriers, and lets them go once it's met" {
   var agenda = Agenda(:tuesday), plan = Agenda(:tuesday).solution
   expect agenda.admit(Demand { court: :oum, ceremony: :gifts, wish: :best_place }, plan)
-  plan.apply(:gifts, :to_place(:oum, 3))
+  plan.apply(:gifts, Move { guest: :oum, place: 3 })
   tab = open_save(made_up_save(:morning, plan, agenda))
   expect tab.has_text(css("#letter-oum"), "Now comes the matter of the gifts")
   expect tab.texts(css("#letter-oum .terms")) == ["Oum must have the smallest gift."]

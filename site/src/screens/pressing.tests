@@ -2,7 +2,7 @@
 import random { Rng }
 import test_tabs { BrowserTab, css, wait }
 import ../prose/names { card_name, court_name }
-import ../rules/plan { Lineup, Plan }
+import ../rules/plan { Lineup, Move, Plan }
 import ../rules/protocol { Court, Place }
 import ../steps { begin, begin_on_phone, draft_gate, spot_names, traded_gate }
 import ./hand { Hand }
@@ -98,10 +98,10 @@ test "a right click neither moves a guest nor lets go of the one who is chosen" 
 // A page test has no middle button, so this gives the hand the events that one would send.
 test "the middle button begins no press, and spoils no click" {
   var hand = Hand()
-  _ = hand.click(:place(1), :lull, is_by_key: false)
-  hand.press_on(:place(4), :hrimm, PointerEvent { button: 1 })
+  _ = hand.click(1, :lull, is_by_key: false)
+  hand.press_on(4, :hrimm, PointerEvent { button: 1 })
   expect not hand.is_pressed() and hand.held() == :lull
-  expect hand.click(:place(4), :hrimm, is_by_key: false) == :to_place(:lull, 4)
+  expect hand.click(4, :hrimm, is_by_key: false) == Move { guest: :lull, place: 4 }
 }
 
 test "on a phone, taps swap the guests, and an interrupted drag doesn't" {
@@ -175,9 +175,7 @@ type Expected { gate: Lineup, chosen: Court? = none, earlier: List<Lineup> = [] 
 
 fn Expected.put(edit self, guest: Court, spot: Int) {
   before = copy @gate
-  @gate.apply(
-    if place_at(spot) is some(place) { :to_place(guest, place) } else { :to_garden(guest) }
-  )
+  @gate.apply(Move { guest, place: place_at(spot) })
   if @gate != before { @earlier.push(before) }
   @chosen = none
 }

@@ -8,10 +8,10 @@ import ../prose/names { card_name, court_name }
 import ../rules/cards { is_rewritten }
 import ../rules/customs { custom_of }
 import ../rules/plan { Move, Plan }
-import ../rules/protocol { Ceremony, Court }
+import ../rules/protocol { Ceremony, Court, Place }
 import ../rules/ranking { standing }
 import ./hand { Hand }
-import ./spot { Spot, spot_of, spots }
+import ./spot { spot_id, spot_left, spots }
 
 data Point { x: F64, y: F64 }
 
@@ -33,10 +33,10 @@ fn on_stage(pointer: PointerEvent) -> Point? {
   }
 }
 
-// Returns none for a point that's off the stage.
-fn spot_nearest(point: Point) -> Spot? {
-  if not (0.0 <= point.x <= 100.0 and 0.0 <= point.y <= 100.0) { return none }
-  spots.min_by(spot => (spot.left() - point.x).abs())
+fn Point.is_on_stage(self) -> Bool { 0.0 <= @x <= 100.0 and 0.0 <= @y <= 100.0 }
+
+fn Point.nearest_spot(self) -> Place? {
+  spots.min_by(place => (spot_left(place) - @x).abs()) else panic("there are six spots")
 }
 
 // `morning` has the morning's cards, in a frugal summit.
@@ -45,7 +45,8 @@ pub view Stage(plan: Plan, morning: Plan?, ceremony: Ceremony, on.move: Move) {
   var pointer: Point? = none
   live held = @hand.held()
   live carried = @hand.carried()
-  live spot_below = if @pointer is some(point) { spot_nearest(point) } else { none }
+  live is_on_stage = @pointer is some(point) and point.is_on_stage()
+  live spot_below: Place? = if @pointer is some(point) { point.nearest_spot() } else { none }
 
   // Nobody stays in hand when the scene changes under him.
   task watch_scene {
@@ -70,7 +71,7 @@ pub view Stage(plan: Plan, morning: Plan?, ceremony: Ceremony, on.move: Move) {
   fn release(event: PointerEvent) {
     if not @hand.is_pressed_by(event) { return }
     follow(event)
-    make(@hand.release(@spot_below))
+    make(@hand.release(@spot_below, @is_on_stage))
   }
 
   fn abandon(event: PointerEvent) {
@@ -89,15 +90,15 @@ pub view Stage(plan: Plan, morning: Plan?, ceremony: Ceremony, on.move: Move) {
     on.contextmenu={if @hand.is_pressed() { event.prevent_default() }}
   >
     <Scenery ceremony={ceremony}/>
-    for index, spot in spots key index {
-      occupant = Court.all.first_where(guest => spot_of(plan, ceremony, guest) == spot)
+    for index, place in spots key index {
+      occupant = Court.all.first_where(guest => plan.place_of(ceremony, guest) == place)
       occupant_name = if occupant is some(guest) { court_name(guest) } else { "nobody" }
       <button
-        id={spot.id()}
+        id={spot_id(place)}
         class="plain spot"
-        class.target={@carried is not none and @spot_below == spot}
-        style.left="{spot.left()}%"
-        aria-label="{spot.label(ceremony)}: {occupant_name}"
+        class.target={@carried is not none and @is_on_stage and @spot_below == place}
+        style.left="{spot_left(place)}%"
+        aria-label="{card_name(ceremony, place)}: {occupant_name}"
         aria-describedby={
           if occupant is some(guest) and old_card(morning, plan, ceremony, guest) is not none {
             "card-{guest.name}"
@@ -107,21 +108,21 @@ pub view Stage(plan: Plan, morning: Plan?, ceremony: Ceremony, on.move: Move) {
         }
         aria-pressed={occupant is not none and occupant == @held}
         on.pointerdown={
-          @hand.press_on(spot, occupant, event)
+          @hand.press_on(place, occupant, event)
           follow(event)
         }
         on.pointermove={follow(event)}
         on.pointerup={release(event)}
         on.pointercancel={abandon(event)}
         on.lostpointercapture={abandon(event)}
-        on.click={make(@hand.click(spot, occupant, is_by_key: event.click_count == 0))}
+        on.click={make(@hand.click(place, occupant, is_by_key: event.click_count == 0))}
       >
         if @held is some(guest)
-            and spot is :place(place)
+            and place is some(at)
             and custom_of(guest, ceremony) is some(custom) {
-          <span class="worth {guest.name}">"+{custom.honor(place)}"</span>
+          <span class="worth {guest.name}">"+{custom.honor(at)}"</span>
         }
-        <span class="plaque">{spot.label(ceremony)}</span>
+        <span class="plaque">{card_name(ceremony, place)}</span>
       </button>
     }
     for guest in Court.all {
@@ -131,7 +132,7 @@ pub view Stage(plan: Plan, morning: Plan?, ceremony: Ceremony, on.move: Move) {
         class="actor {guest.name}"
         class.held={@held == guest or @carried == guest}
         class.dragged={dragged_to is not none}
-        style.left="{dragged_to?.x else spot_of(plan, ceremony, guest).left()}%"
+        style.left="{dragged_to?.x else spot_left(plan.place_of(ceremony, guest))}%"
         aria-hidden="true"
       >
         <Figure court={guest} standing={standing(plan, guest)}/>

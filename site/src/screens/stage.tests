@@ -71,7 +71,7 @@ test "a mark covers no prop, face, sash or plaque, at any ceremony" {
   var lineups = copy summit.plan.lineups
   for at, cards in summit.plan.lineups {
     for guest in Court.all {
-      lineups[at].apply(:to_place(guest, (cards.place_kept_for(guest) + 1) % 5))
+      lineups[at].apply(Move { guest, place: (cards.place_kept_for(guest) + 1) % 5 })
     }
   }
 
