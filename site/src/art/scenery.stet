@@ -1,10 +1,11 @@
-// The backdrops, 1000 by 420. Each has a room with five places, and the garden to the right of it.
+// The backdrops, 1000 by 420. Each has a room with five places, and the peacocks to the right of
+// it.
 import ../rules/protocol { Ceremony, Place }
 import ./props { Prop }
 
 pub const stage_width = 1000
 pub const place_width = 125
-pub const garden_x = 895
+pub const peacocks_x = 895
 
 pub fn place_x(place: Place) -> Int { 215 + place * place_width }
 
@@ -19,7 +20,7 @@ table wall_color(ceremony: Ceremony) -> Literal {
 
 pub view Scenery(ceremony: Ceremony) {
   <svg class="figure ink" viewBox="0 0 {stage_width} 420" aria-hidden="true">
-    <Garden/>
+    <Peacocks/>
     <path d="M0 0h820v310H0z" fill={wall_color(ceremony)} stroke="none"/>
     if ceremony != :gate { <Paneling/> }
     match ceremony {
@@ -172,7 +173,7 @@ view Studio() {
   }
 }
 
-view Garden() {
+view Peacocks() {
   <path d="M820 0h180v310H820z" fill="#cfe6e4" stroke="none"/>
   <path d="M820 190q20-24 46-10q24-22 50-6q40-20 86 8v130H820z" fill="#4f7d4f"/>
   <path d="M820 310h182v112H820z" fill="#8fb46a"/>

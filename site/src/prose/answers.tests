@@ -128,7 +128,7 @@ test "every demand is met just when its words say, wherever the two guests are" 
   }
 }
 
-// Every pair of places for two guests, with nobody away and with each of the five away.
+// Every pair of places for two guests, with nobody or each of the five sent to the peacocks.
 fn placings(ceremony: Ceremony, one: Court, other: Court) -> List<Plan> {
   var plans = List<Plan>()
   for first in 0..5 {

@@ -13,8 +13,8 @@ test "all that a letter says of anyone is true, and was seen by its author" (
   for (ceremony, move) in moves { plan.apply(ceremony, move) }
   letter = news(Dispatch(plan, author), day).join(" ")
   for ceremony in Ceremony.all {
-    was_away = day.holds(ceremony) and plan.lineup(ceremony).away == author
-    expect was_away or not letter.contains("During {ceremony_name(ceremony)}")
+    was_with_peacocks = day.holds(ceremony) and plan.lineup(ceremony).away == author
+    expect was_with_peacocks or not letter.contains("During {ceremony_name(ceremony)}")
     for guest in Court.all {
       subject = if guest == author { "I" } else { court_name(guest) }
       for place in 0..5 {

@@ -1,4 +1,4 @@
-test "Monday's cards differ from seed to seed, with nobody away and an allowance of 4 or more" {
+test "Monday's cards differ from seed to seed, with no visit to the peacocks and an allowance of 4 or more" {
   set_time_limit(2m)
   mornings = List.filled_by(100, seed => draw_monday(seed))
   for morning in mornings {

@@ -2,13 +2,13 @@ import random
 import ./plan { Move }
 import ./protocol { Court }
 
-// Three candidates for each ceremony, told apart by who is away, whose scores differ in three
-// columns.
+// Three candidates for each ceremony, told apart by who is with the peacocks, whose scores differ
+// in three columns.
 fn draw_candidates(seed: Int) -> List<List<Candidate>> {
   var rng = random.new(seed)
-  List.filled_by(6, _ => List.filled_by(3, away => {
+  List.filled_by(6, _ => List.filled_by(3, guest => {
     var lineup = Lineup(), scores: Scores = [0; columns]
-    lineup.apply(Move { guest: Court.all[away], place: none })
+    lineup.apply(Move { guest: Court.all[guest], place: none })
     for column in [0, 7, columns - 1] { scores[column] = rng.between(-3, 3) }
     Candidate { lineup, scores }
   }))

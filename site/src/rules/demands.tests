@@ -13,7 +13,7 @@ test "second from the fire meets some wishes and not others" {
   expect not lull_gets(:beside(:aubrenne), plan) and not lull_gets(:banish(:hrimm), plan)
 }
 
-test "a rival in the garden is banished, but neither outdone nor a neighbor" {
+test "a rival with the peacocks is banished, but neither outdone nor a neighbor" {
   var plan = happy_monday()
   plan.apply(:fire, Move { guest: :lull, place: 0 })
   plan.apply(:fire, Move { guest: :hrimm, place: none })

@@ -4,7 +4,7 @@ import ./plan { Plan }
 import ./protocol { Ceremony, Court, Place }
 import ./ranking { Standing, honor, standing }
 
-// A guest had this place at a ceremony, or was away from it if the place is none.
+// A guest had this place at a ceremony, or was with the peacocks if the place is none.
 pub data Event { ceremony: Ceremony, guest: Court, place: Place? }
 
 pub type Dispatch {
@@ -103,7 +103,7 @@ pub fn left_unsaid(plan: Plan, author: Court) -> List<Event> {
 }
 
 // He knows all about the ceremonies that he attended. Of the others, he only knows that he was
-// away.
+// with the peacocks.
 fn witnessed(plan: Plan, author: Court) -> List<Event> {
   claim every event in result {
     happened(plan, event) and (event.guest == author or plan.attends(event.ceremony, author))

@@ -1,8 +1,9 @@
-// What the master of ceremonies decides: who takes which place, and who is kept away.
+// What the master of ceremonies decides: who takes which place, and who sees the peacocks.
 import json { Json }
 import ./protocol { Ceremony, Court, Day, Place }
 
-// One ceremony's places, by court. A guest who is away keeps his place, which stands empty.
+// One ceremony's places, by court. `away` is the guest who is with the peacocks, by the name that
+// saves have always used. His place is kept for him, and stands empty.
 pub type Lineup { places: [Place; 5], pub readonly away: Court? }
   claim every a in 0..5 {
     every b in 0..a { @places[a] != @places[b] }
@@ -23,7 +24,7 @@ pub fn Lineup.in_order(order: [Court; 5], away: Court? = none) -> Lineup {
   lineup
 }
 
-// All 720 of them: 120 orders, each with nobody away or with one of the five.
+// All 720 of them: 120 orders, in each of which nobody or one of the five is with the peacocks.
 pub fn all_lineups() -> List<Lineup> {
   claim every lineup: Lineup { result.has(lineup) }
 
@@ -51,7 +52,7 @@ spec fn code_of(lineup: Lineup) -> Int {
 
 pub fn Lineup.place_kept_for(self, guest: Court) -> Place { @places[Int(guest)] }
 
-// Returns none for the guest who is away.
+// Returns none for the guest who is with the peacocks.
 pub fn Lineup.place_of(self, guest: Court) -> Place? {
   if @away == guest { none } else { @place_kept_for(guest) }
 }
@@ -92,13 +93,14 @@ Plan is Json
 
 pub fn Plan.lineup(self, ceremony: Ceremony) -> read Lineup { @lineups[Int(ceremony)] }
 
-// Returns none if the guest is away, or the ceremony isn't held.
+// Returns none if the guest is with the peacocks, or the ceremony isn't held.
 pub fn Plan.place_of(self, ceremony: Ceremony, guest: Court) -> Place? {
   if @day.holds(ceremony) { @lineup(ceremony).place_of(guest) } else { none }
 }
 
 pub fn Plan.attends(self, ceremony: Ceremony, guest: Court) -> Bool {
-  // Monday has three ceremonies, each morning adds one, and only the peacocks keep a guest away.
+  // Monday has three ceremonies, each morning adds one, and a guest misses one only for the
+  // peacocks.
   claim result == (Int(ceremony) < 3 + Int(@day) and @lineups[Int(ceremony)].away != guest)
 
   @place_of(ceremony, guest) is not none

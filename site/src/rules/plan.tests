@@ -6,7 +6,7 @@ test "a guest who takes a place trades with its holder" {
   expect places(lineup) == [0, 4, 2, 3, 1]
 }
 
-test "the garden takes one guest at a time" {
+test "the peacocks see one guest at a time" {
   var lineup = Lineup()
   lineup.apply(Move { guest: :lull, place: none })
   expect places(lineup) == [0, none, 2, 3, 4]
@@ -14,7 +14,7 @@ test "the garden takes one guest at a time" {
   expect places(lineup) == [0, 1, 2, none, 4]
 }
 
-test "taking an empty place leaves its owner in the garden, until he is given one" {
+test "taking an empty place leaves its owner with the peacocks, until he is given one" {
   var lineup = Lineup()
   lineup.apply(Move { guest: :aubrenne, place: none })
   lineup.apply(Move { guest: :hrimm, place: 0 })

@@ -101,8 +101,8 @@ pub proof fn customs_are_fixed(
   claim honor(a, judge, one, ceremony) == honor(b, judge, other, ceremony)
 }
 
-// A guest who is away earns nothing, and a judge who is away counts nothing. Otherwise the guest
-// earns what his place is worth by the judge's custom, and the count adds that up.
+// With the peacocks, a guest earns nothing and a judge counts nothing. Otherwise the guest earns
+// what his place is worth by the judge's custom, and the count adds that up.
 pub proof fn counts_by_custom(plan: Plan, judge: Court, guest: Court) {
   claim tally(plan, judge, guest) == Ceremony.all.sum(ceremony => {
     are_both_there = plan.attends(ceremony, judge) and plan.attends(ceremony, guest)

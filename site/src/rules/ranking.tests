@@ -37,7 +37,7 @@ test "a slight that he didn't see doesn't count" {
   expect slights_nobody(plan) and not puts_everyone_first(plan)
 }
 
-test "a guest who is away earns nothing from those who stayed" {
+test "a guest who is with the peacocks earns nothing from those who stayed" {
   var plan = happy_monday()
   plan.apply(:bows, Move { guest: :karsk, place: none })
   expect tallies(plan, :aubrenne) == [8, 4, 2, 0, 0]

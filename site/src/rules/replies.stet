@@ -20,18 +20,25 @@ table max_demands(day: Day) -> Int {
 // can be asked for unprompted, and then at a ceremony that the court counts.
 pub spec fn answers(demand: Demand, dispatch: Dispatch) -> Bool {
   demand.court == dispatch.author and match demand.wish {
-    :attend => mentions(dispatch, demand.ceremony, demand.court, was_away: true)
+    :attend => mentions(dispatch, demand.ceremony, demand.court, was_with_peacocks: true)
     :outdo(rival) =>
-      rival != demand.court and mentions(dispatch, demand.ceremony, rival, was_away: true)
+      rival != demand.court and mentions(dispatch, demand.ceremony, rival, was_with_peacocks: true)
     :beside(rival) | :banish(rival) =>
-      rival != demand.court and mentions(dispatch, demand.ceremony, rival, was_away: false)
+      rival != demand.court and mentions(dispatch, demand.ceremony, rival, was_with_peacocks: false)
     :best_place => custom_of(demand.court, demand.ceremony) is not none
   }
 }
 
-spec fn mentions(dispatch: Dispatch, ceremony: Ceremony, guest: Court, was_away: Bool) -> Bool {
+spec fn mentions(
+  dispatch: Dispatch,
+  ceremony: Ceremony,
+  guest: Court,
+  was_with_peacocks: Bool,
+) -> Bool {
   any event in dispatch.events {
-    event.ceremony == ceremony and event.guest == guest and (event.place is none) == was_away
+    event.ceremony == ceremony
+      and event.guest == guest
+      and (event.place is none) == was_with_peacocks
   }
 }
 

@@ -1,12 +1,12 @@
 // The stage's six spots, where a guest can stand: the five places, and then the peacocks.
-import ../art/scenery { garden_x, place_x, stage_width }
+import ../art/scenery { peacocks_x, place_x, stage_width }
 import ../rules/protocol { Place }
 
 pub const spots: [Place?; 6] = [0, 1, 2, 3, 4, none]
 
 // How far across the stage the spot is, as a percentage.
 pub fn spot_left(place: Place?) -> F64 {
-  F64(100 * (place.map(place_x) else garden_x)) / F64(stage_width)
+  F64(100 * (place.map(place_x) else peacocks_x)) / F64(stage_width)
 }
 
 // The id of the spot's button.
