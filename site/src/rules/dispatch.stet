@@ -7,6 +7,11 @@ import ./ranking { Standing, honor, standing }
 // A guest had this place at a ceremony, or was with the peacocks if the place is none.
 pub data Event { ceremony: Ceremony, guest: Court, place: Place? }
 
+// What happened to this guest at this ceremony.
+pub fn event_of(plan: Plan, ceremony: Ceremony, guest: Court) -> Event {
+  Event { ceremony, guest, place: plan.place_of(ceremony, guest) }
+}
+
 pub type Dispatch {
   pub readonly author: Court,
   pub readonly events: List<Event>,
@@ -60,7 +65,7 @@ fn finest_hour(plan: Plan, author: Court) -> Event {
 
   ceremony = Ceremony.all.min_by(at => (-honor(plan, author, author, at), Int(at)))
     else panic("there are six ceremonies")
-  Event { ceremony, guest: author, place: plan.place_of(ceremony, author) }
+  event_of(plan, ceremony, author)
 }
 
 pub fn Dispatch.about(self, ceremony: Ceremony) -> List<Event> {
@@ -122,7 +127,7 @@ fn witnessed(plan: Plan, author: Court) -> List<Event> {
     if not plan.day.holds(ceremony) { continue }
     for guest in Court.all {
       if guest == author or plan.attends(ceremony, author) {
-        events.push(Event { ceremony, guest, place: plan.place_of(ceremony, guest) })
+        events.push(event_of(plan, ceremony, guest))
       }
     }
   }

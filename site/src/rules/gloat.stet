@@ -1,7 +1,7 @@
 // What an ambassador adds to his letter when a rival has come down since yesterday. It's no part of
 // his Dispatch, so the courts, the margins and the historians never hear of it.
 import ./customs { custom_of }
-import ./dispatch { Dispatch, Event }
+import ./dispatch { Dispatch, Event, event_of }
 import ./plan { Plan }
 import ./protocol { Ceremony, Court }
 import ./ranking { honor, tally }
@@ -76,9 +76,8 @@ pub fn greatest_fall(yesterday: Plan, today: Plan, author: Court) -> Event? {
     event.guest != author and event.place is not none and fall(yesterday, today, author, event) > 0
   })
 
-  Event { ceremony, guest, .. } =
-    try fallen.min_by(event => (-fall(yesterday, today, author, event), Int(event.ceremony)))
-  Event { ceremony, guest, place: yesterday.place_of(ceremony, guest) }
+  told = try fallen.min_by(event => (-fall(yesterday, today, author, event), Int(event.ceremony)))
+  event_of(yesterday, told.ceremony, told.guest)
 }
 
 // By the judge's count, how much less the guest earned at this ceremony than he did yesterday.

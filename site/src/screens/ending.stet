@@ -4,7 +4,7 @@ import ../art/treaty { Treaty }
 import ../prose/events { clause }
 import ../prose/histories { book, evidence, footnote }
 import ../prose/names { capitalized, ceremony_name, court_name, realm }
-import ../rules/dispatch { Dispatch, Event }
+import ../rules/dispatch { Dispatch, event_of }
 import ../rules/plan { Plan }
 import ../rules/protocol { Ceremony, Court }
 import ../rules/ranking { puts_everyone_first, ranking, tally }
@@ -95,7 +95,5 @@ view Daybook(plan: Plan) {
 
 fn minutes(plan: Plan, ceremony: Ceremony) -> Text {
   guests = Court.all.sorted_by(guest => plan.lineup(ceremony).place_kept_for(guest))
-  guests
-    .map(guest => clause(Event { ceremony, guest, place: plan.place_of(ceremony, guest) }))
-    .join("; ")
+  guests.map(guest => clause(event_of(plan, ceremony, guest))).join("; ")
 }

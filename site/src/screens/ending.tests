@@ -1,6 +1,7 @@
 import test_tabs { BrowserTab, css }
 import ../prose/reader { read_account, read_clause_about }
 import ../rules/agenda { Agenda }
+import ../rules/dispatch { Event }
 import ../rules/plan { Lineup, Move }
 import ../rules/samples { summit_after }
 import ../saves { made_up_save, open_save, open_summit }
