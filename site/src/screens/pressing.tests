@@ -5,7 +5,6 @@ import ../prose/names { card_name, court_name }
 import ../rules/plan { Lineup, Move, Plan }
 import ../rules/protocol { Court, Place }
 import ../steps { begin, begin_on_phone, draft_gate, spot_names, traded_gate }
-import ./hand { Hand }
 
 with test_tabs
 
@@ -100,7 +99,7 @@ test "the middle button begins no press, and spoils no click" {
   var hand = Hand()
   _ = hand.click(1, :lull, is_by_key: false)
   hand.press_on(4, :hrimm, PointerEvent { button: 1 })
-  expect not hand.is_pressed() and hand.held() == :lull
+  expect not hand.is_pressed() and hand.mover() == :lull
   expect hand.click(4, :hrimm, is_by_key: false) == Move { guest: :lull, place: 4 }
 }
 
@@ -249,7 +248,7 @@ test "any press within one place is a click, any drag is one move, and a scroll 
         tab.scroll_by(css("#stage"), 0.0, -200.0)
       }
       else => {
-        // A finger that has rested on a guest can carry him off in any direction.
+        // A finger that has rested on a guest can drag him off in any direction.
         if guest_at(expected.gate, start.spot) is none { continue }
         press_along(tab, is_finger, 1s, [start, above, elsewhere])
         expected.drag(start.spot, elsewhere.spot)
