@@ -1,17 +1,16 @@
 // The screen on which a day's ceremonies are arranged.
 import icons { Icon }
-import page
 import widgets/tabs
 import ../game
 import ../prose/lore { ceremony_brief }
-import ../prose/names { business, capitalized, day_name }
-import ../rules/cards { cards_apart_at }
+import ../prose/names { business, day_name }
 import ../rules/protocol { Court }
 import ./advice { Advice }
+import ./ceremony_tabs { CeremonyTabs }
 import ./checklist { Checklist }
 import ./ledger { Ledger }
 import ./purse { Purse }
-import ./spot { spot_id }
+import ./sight { bring_into_sight }
 import ./stage { Stage }
 
 pub view Afternoon() {
@@ -19,24 +18,13 @@ pub view Afternoon() {
 
   <div class="desk" class.frugal={budget is not none}>
     <div id="theater" class="theater">
-      <tabs.Tabs
-        id="ceremonies"
-        aria-label="Ceremonies"
-        items={game.plan.day.ceremonies()}
+      <CeremonyTabs
+        plan={game.plan}
+        demands={game.summit.agenda.demands}
+        morning={budget?.morning}
         selected={game.on_stage}
         on.select={game.show(value)}
-      >
-        view label(item) {
-          is_wanting = game.summit.agenda.demands.any(
-            demand => demand.ceremony == item and not demand.is_met(game.plan)
-          )
-          <span class="name" class.wanting={is_wanting}>{capitalized(item.name)}</span>
-          if budget is some(today) {
-            <span class="sr-only">", cards rewritten: "</span>
-            <span class="share">"{cards_apart_at(today.morning, game.plan, item)}"</span>
-          }
-        }
-      </tabs.Tabs>
+      />
       <tabs.Panel id="ceremonies">
         <Stage
           plan={game.plan}
@@ -64,29 +52,13 @@ pub view Afternoon() {
   </div>
 }
 
-// The browser scrolls by whole pixels, so a fraction of one may be cut off.
-fn is_in_window(box: page.Rect) -> Bool {
-  box.y > -1.0 and box.y + box.height < F64(Window.size().1) + 1.0
-}
-
-// Makes the chamberlain's move where the player can see it. The focus goes back to the button that
-// asked him if that's in sight with the stage, and otherwise to the guest who has moved.
 action arrange_it_so() {
   restart if running
 
   step = game.advice?.step else return
   game.take_advice()
   await next_draw()
-  (some(stage), some(button)) = (page.rect("#stage"), page.rect("#ask")) else return
-  is_covered = page.rect("#theater") is some(theater) and theater.overlaps(button)
-  if is_in_window(stage) and is_in_window(button) and not is_covered { return }
-  if not is_in_window(stage) {
-    // The tabs come into sight too, unless there's room only for the stage.
-    Window.scroll_to("theater")
-    Window.scroll_into_view("stage")
-  }
-
-  Window.focus(spot_id(step.move.place))
+  bring_into_sight(step.move)
 }
 
 view Controls() {
