@@ -4,9 +4,10 @@ import random
 import ./agenda { Agenda }
 import ./cards { cards_apart }
 import ./demands { Demand }
-import ./nearest { Limit, has_no_win_within, is_win, nearest_win }
+import ./nearest { nearest_win }
 import ./plan { Lineup, Plan }
 import ./protocol { Court }
+import ./win { Limit, has_no_win_within, is_win }
 
 // `cheapest_win` sets the allowance, and shows that it's enough.
 pub type Budget {

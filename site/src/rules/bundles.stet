@@ -1,15 +1,9 @@
 // Picks a lineup for each of the six ceremonies, so that their scores add up to a goal in every
 // column. There are 720^6 ways to pick, so lineups that score alike are bundled, and whole bundles
 // are ruled out at once when even their best scores fall short.
+import ./candidates { Candidate }
 import ./plan { Lineup }
-
-pub const columns = 22
-
-type Column = Int where 0 <= it < columns
-pub type Score = Int where -1000 <= it <= 1000
-pub type Scores = [Score; columns]
-
-pub data Candidate { lineup: Lineup, scores: Scores }
+import ./scores { Column, Scores, columns, reaches }
 
 // `ceiling` is the best score in each column. A bundle has no halves once its candidates all score
 // the same, and `sample` then stands for them. `gain` is how far halving it lowers the ceiling.
@@ -34,18 +28,6 @@ pub spec fn has_room_for(bundle: Bundle, scores: Scores) -> Bool {
 // One set of scores from each bundle, which together reach the goal.
 pub spec fn is_solution(picked: [Scores; 6], bundles: Bundles, goal: Scores) -> Bool {
   (every at in 0..6 { has_room_for(bundles[at].value, picked[at]) }) and reaches(picked, goal)
-}
-
-pub spec fn reaches(picked: [Scores; 6], goal: Scores) -> Bool {
-  every column in 0..columns {
-    picked[0][column]
-        + picked[1][column]
-        + picked[2][column]
-        + picked[3][column]
-        + picked[4][column]
-        + picked[5][column]
-      >= goal[column]
-  }
 }
 
 // Halves the candidates by the column in which they differ most, and then halves the halves.

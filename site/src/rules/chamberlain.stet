@@ -1,8 +1,9 @@
 // What the old chamberlain makes of the stage as it stands.
 import ./cards { Step, cards_apart, step_toward }
 import ./demands { Demand }
-import ./nearest { Limit, has_no_win_within, is_win, nearest_win, only_cards_count }
+import ./nearest { nearest_win }
 import ./plan { Plan }
+import ./win { Limit, has_no_win_within, is_win, only_cards_count }
 
 // `goal` is the win that he has in mind. There's no step if the stage is already there.
 pub data Counsel { goal: Plan, cards_away: Int, step: Step? }

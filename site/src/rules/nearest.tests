@@ -1,6 +1,8 @@
 import random
 import ./agenda { Agenda }
-import ./protocol { Day }
+import ./plan { Lineup, all_lineups }
+import ./protocol { Court, Day }
+import ./ranking { puts_everyone_first }
 import ./samples { costly_thursday, meddle, summit_after }
 
 fn fewest_cards(stage: Plan, agenda: Agenda) -> Int {

@@ -5,11 +5,11 @@ import ./budget { Budget, is_exact }
 import ./cards { cards_apart }
 import ./chamberlain { Counsel, counsel, is_sound }
 import ./dispatch { Dispatch }
-import ./nearest { is_win }
 import ./plan { Lineup, Plan }
 import ./protocol { Court }
 import ./ranking { slights_nobody, tally }
 import ./replies { agenda_after, answers, is_one_per_court }
+import ./win { is_win }
 
 // Replies come in the morning, the ceremonies fill the afternoon, and dispatches leave at night.
 pub type Phase = morning | afternoon | night | signed
