@@ -1,5 +1,5 @@
 import random
-import ./search { propose }
+import ./proposal { propose }
 
 test "two courts can't both be promised the seat by the fire" {
   var agenda = Agenda(:tuesday), rng = random.new(1)

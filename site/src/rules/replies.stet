@@ -6,8 +6,8 @@ import ./customs { custom_of }
 import ./demands { Demand, Wish }
 import ./dispatch { Dispatch }
 import ./plan { Plan }
+import ./proposal { propose }
 import ./protocol { Ceremony, Court, Day }
-import ./search { propose }
 
 table max_demands(day: Day) -> Int {
   :monday    => 0

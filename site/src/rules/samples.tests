@@ -3,9 +3,9 @@ import random { Rng }
 import ./agenda { Agenda }
 import ./demands { Demand }
 import ./plan { Lineup, Move, Plan }
+import ./proposal { propose }
 import ./protocol { Ceremony, Court, Day }
 import ./ranking { slights_nobody }
-import ./search { propose }
 import ./summit { Summit }
 
 pub fn monday_of(gate: Lineup, bows: Lineup, fire: Lineup) -> Plan {

@@ -1,5 +1,5 @@
-// Looks for an afternoon that pleases everyone. Nothing here is trusted, since Agenda checks
-// whatever it proposes.
+// Proposes an afternoon that pleases everyone, by trial and error, when a court wants to make a
+// demand. Nothing here is trusted, since Agenda checks whatever it proposes.
 import random { Rng }
 import ./demands { Demand }
 import ./plan { Move, Plan }
