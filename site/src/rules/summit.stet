@@ -147,13 +147,9 @@ pub fn Summit.ask_chamberlain(edit self) -> Counsel? {
   }
 
   if @phase != :afternoon { return none }
-  if @budgets.is_empty() {
-    return counsel(@plan, @agenda.demands, none, @agenda.solution)
-  }
-
-  edit today = @budgets[@budgets.size - 1]
-  today.was_chamberlain_asked = true
-  counsel(@plan, @agenda.demands, today.limit(), today.cheapest_win)
+  if edit @budgets.last() is some(today) { today.was_chamberlain_asked = true }
+  known_win = @budget()?.cheapest_win else @agenda.solution
+  counsel(@plan, @agenda.demands, @budget()?.limit(), known_win)
 }
 
 pub fn Summit.is_affordable(self) -> Bool {
