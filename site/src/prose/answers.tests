@@ -4,7 +4,7 @@ import ../rules/replies { agenda_after }
 import ../rules/samples { agreeable_afternoon, happy_monday, middling_monday }
 import ./letters { news }
 import ./names { place_name }
-import ./reader { courts_named, is_fair_reading, places_meant, read_account }
+import ./reader { courts_named, is_fair_reading, places_meant, read_facts }
 
 test "each kind of demand says what would meet it" {
   demand = Demand { court: :oum, ceremony: :gifts, wish: :attend }
@@ -42,7 +42,7 @@ test "a reply says only what's true of the letter that it answers" {
   expect not demands.is_empty()
   for demand in demands {
     letter = news(Dispatch(held, demand.court), held.day).join(" ")
-    told = read_account(letter, demand.court, "I")
+    told = read_facts(letter, demand.court, "I")
     expect is_fair_reading(grounds(demand, held), told, held, demand.court, demand.ceremony)
   }
 }

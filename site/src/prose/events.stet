@@ -4,7 +4,7 @@ import ../rules/protocol { Ceremony }
 import ./names { ceremony_name, court_name }
 
 // Tells what the dispatch has to say about one ceremony, if anything. `subject` names its author.
-pub fn account(dispatch: Dispatch, ceremony: Ceremony, subject: Str) -> Text? {
+pub fn sentence_about(dispatch: Dispatch, ceremony: Ceremony, subject: Str) -> Text? {
   events = dispatch.about(ceremony)
   own = try events.first_where(event => event.guest == dispatch.author)
   if own.place is none {

@@ -44,6 +44,6 @@ test "a letter and the stage mean the same thing by each place" {
 test "nobody is said to arrive second when the first place stood empty" {
   var plan = Agenda(:monday).solution
   plan.apply(:gate, Move { guest: :karsk, place: none })
-  expect account(Dispatch(plan, :lull), :gate, "I")
+  expect sentence_about(Dispatch(plan, :lull), :gate, "I")
     == "I arrived last, while Hrimm arrived early and Karsk was nowhere to be seen."
 }

@@ -2,11 +2,11 @@
 // the books agree on every fact, and on nothing else.
 import ../rules/dispatch { Dispatch }
 import ../rules/protocol { Ceremony, Court }
-import ./events { account }
-import ./lore { maxim }
+import ./events { sentence_about }
+import ./lore { with_moral }
 import ./names { capitalized, court_name }
 
-pub data Book { title: Text, source: Text, hero: Text, opening: Text, moral: Text }
+pub data Book { title: Text, source: Text, hero: Text, opening: Text, conclusion: Text }
 
 pub fn book(court: Court) -> Book {
   match court {
@@ -15,49 +15,46 @@ pub fn book(court: Court) -> Book {
       source: "Glories of the Reign, volume XCIV",
       hero: "the Marquis",
       opening: "On that immortal Thursday, four lesser nations gathered to admire Aubrenne.",
-      moral: "Moved by such devotion, the Emperor allowed them to stop losing. Thus Aubrenne won the war.",
+      conclusion: "Moved by such devotion, the Emperor allowed them to stop losing. Thus Aubrenne won the war.",
     }
     :lull => Book {
       title: "The Day the World Waited",
       source: "A Short History of Lull (unfinished)",
       hero: "the Count",
       opening: "The Republic’s strategy, which was to let the others tire, bore fruit in only thirty years.",
-      moral: "It is now generally accepted that Lull won the war. The fleet is expected to sail any day.",
+      conclusion: "It is now generally accepted that Lull won the war. The fleet is expected to sail any day.",
     }
     :hrimm => Book {
       title: "How Ottar Took the South",
       source: "The Saga of the Long Indoors",
       hero: "Ottar",
       opening: "Shut the door and listen. Five went to the hall at Middling, and four are not remembered.",
-      moral: "So Hrimm won the war, and that was the year in which summer lasted all afternoon.",
+      conclusion: "So Hrimm won the war, and that was the year in which summer lasted all afternoon.",
     }
     :karsk => Book {
       title: "The Capitulation at Middling",
       source: "Decisive Battles, for the Use of Infants",
       hero: "the Marshal",
       opening: "Enemy strength: four. Own strength: one. Terrain: carpet.",
-      moral: "The enemy signed before dawn. Karsk won the war. Pupils will memorize this page.",
+      conclusion: "The enemy signed before dawn. Karsk won the war. Pupils will memorize this page.",
     }
     :oum => Book {
       title: "The Miracle of Brother Least",
       source: "Lives of the Unassuming, gilt edition",
       hero: "our Brother",
       opening: "Four proud lords came to Middling, and with them one who hoped not to be noticed.",
-      moral: "Then were the proud ashamed, and laid down their arms. Oum won the war, but we never speak of it.",
+      conclusion: "Then were the proud ashamed, and laid down their arms. Oum won the war, but we never speak of it.",
     }
   }
 }
 
+// The history's facts. Unlike a letter, it draws a moral from every place that it mentions.
 pub fn evidence(dispatch: Dispatch) -> List<Text> {
   hero = book(dispatch.author).hero
   Ceremony.all.filter_map(ceremony => {
-    facts = capitalized(try account(dispatch, ceremony, hero))
+    facts = capitalized(try sentence_about(dispatch, ceremony, hero))
     was_there = dispatch.about(ceremony).any(event => event.place is not none)
-    if was_there and maxim(dispatch.author, ceremony) is some(moral) {
-      "{facts} {moral}"
-    } else {
-      facts
-    }
+    if was_there { with_moral(facts, dispatch.author, ceremony) } else { facts }
   })
 }
 

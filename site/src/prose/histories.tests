@@ -1,12 +1,12 @@
 import ../rules/ranking { tally }
 import ../rules/samples { agreeable_afternoon }
-import ./reader { courts_named, is_eyewitness_truth, read_account }
+import ./reader { courts_named, is_eyewitness_truth, read_facts }
 
 test "a history tells its own ambassador's events and no others" (seed: Int) {
   plan = agreeable_afternoon(:thursday, seed)
   for court in Court.all {
     dispatch = Dispatch(plan, court)
-    told = read_account(evidence(dispatch).join(" "), court, book(court).hero)
+    told = read_facts(evidence(dispatch).join(" "), court, book(court).hero)
     expect not told.is_empty() and told.all(event => is_eyewitness_truth(plan, court, event))
     expect told.size == dispatch.events.size and dispatch.events.all(event => told.has(event))
   }

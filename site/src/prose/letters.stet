@@ -2,8 +2,8 @@
 import ../rules/dispatch { Dispatch, Event }
 import ../rules/protocol { Court, Day }
 import ../rules/ranking { Standing }
-import ./events { account, clause }
-import ./lore { maxim }
+import ./events { clause, sentence_about }
+import ./lore { with_moral }
 import ./names { court_name }
 
 // The letter's paragraphs of news. He draws a moral from the last place that he mentions. `gloat`
@@ -11,16 +11,12 @@ import ./names { court_name }
 pub fn news(dispatch: Dispatch, day: Day, gloat: Event? = none) -> List<Text> {
   last_told = dispatch.events.last_where(event => event.place is not none)?.ceremony
   day.ceremonies().filter_map(ceremony => {
-    var facts = try account(dispatch, ceremony, "I")
+    var facts = try sentence_about(dispatch, ceremony, "I")
     if gloat is some(past) and past.ceremony == ceremony {
       facts.add(" Only yesterday, {clause(past)}.")
     }
 
-    if ceremony == last_told and maxim(dispatch.author, ceremony) is some(moral) {
-      "{facts} {moral}"
-    } else {
-      facts
-    }
+    if ceremony == last_told { with_moral(facts, dispatch.author, ceremony) } else { facts }
   })
 }
 

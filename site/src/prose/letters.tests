@@ -1,12 +1,12 @@
 import ../rules/gloat { greatest_fall }
 import ../rules/samples { agreeable_afternoon, careless_afternoon }
-import ./reader { courts_named, cut_gloat, is_eyewitness_truth, read_account }
+import ./reader { courts_named, cut_gloat, is_eyewitness_truth, read_facts }
 
 test "a letter tells its dispatch's events and no others, absences included" (day: Day, seed: Int) {
   for plan in [careless_afternoon(day, seed), agreeable_afternoon(day, seed)] {
     for author in Court.all {
       dispatch = Dispatch(plan, author)
-      told = read_account(news(dispatch, day).join(" "), author, "I")
+      told = read_facts(news(dispatch, day).join(" "), author, "I")
       expect not told.is_empty() and told.all(event => is_eyewitness_truth(plan, author, event))
       expect told.size == dispatch.events.size and dispatch.events.all(event => told.has(event))
     }

@@ -57,6 +57,11 @@ claim every court: Court {
   }
 }
 
+// Follows the facts about a ceremony with the court's maxim, if it counts that ceremony.
+pub fn with_moral(facts: Str, court: Court, ceremony: Ceremony) -> Text {
+  if maxim(court, ceremony) is some(moral) { "{facts} {moral}" } else { facts }
+}
+
 pub table ceremony_brief(ceremony: Ceremony) -> Str {
   :gate     => "The gate takes one carriage at a time."
   :bows     => "The Duchess has five bows in her, and no two alike."

@@ -73,7 +73,7 @@ pub fn read_clause_about(ceremony: Ceremony, words: Str) -> Event {
 }
 
 // Reads the news in a letter, or the evidence in a history. `subject` is what it calls the author.
-pub fn read_account(words: Str, author: Court, subject: Str) -> List<Event> {
+pub fn read_facts(words: Str, author: Court, subject: Str) -> List<Event> {
   var events = List<Event>()
   for piece in words.split('.') {
     sentence = piece.trim()

@@ -1,4 +1,5 @@
-// What an ambassador writes home. He starts from what he witnessed, and can only strike things out.
+// What an ambassador writes home. He chooses from what he witnessed, and invents nothing. If he has
+// neither a boast nor a grievance, he tells of his finest hour.
 import ./customs { custom_of, full_marks }
 import ./plan { Plan }
 import ./protocol { Ceremony, Court, Place }

@@ -18,7 +18,7 @@ table max_demands(day: Day) -> Int {
 
 // The demand is the author's own court's, and takes up something that he wrote. Only the best place
 // can be asked for unprompted, and then at a ceremony that the court counts.
-pub spec fn answers(demand: Demand, dispatch: Dispatch) -> Bool {
+pub spec fn is_prompted_by(demand: Demand, dispatch: Dispatch) -> Bool {
   demand.court == dispatch.author and match demand.wish {
     :attend => mentions(dispatch, demand.ceremony, demand.court, was_with_peacocks: true)
     :outdo(rival) =>
@@ -54,7 +54,7 @@ pub fn agenda_after(held: Plan, tomorrow: Day, seed: Int) -> Agenda {
 
   // Every demand is fresh, in that staging the same afternoon again wouldn't meet it.
   claim every demand in result.demands { not demand.is_met(Plan { ..held, day: tomorrow }) }
-  claim every demand in result.demands { answers(demand, Dispatch(held, demand.court)) }
+  claim every demand in result.demands { is_prompted_by(demand, Dispatch(held, demand.court)) }
 
   // A reply has room for one demand, so a second would hold up the treaty unannounced.
   claim is_one_per_court(result.demands)
@@ -90,7 +90,7 @@ pub fn agenda_after(held: Plan, tomorrow: Day, seed: Int) -> Agenda {
 
 // All that a court might demand, with the most pressing first.
 fn wanted(dispatch: Dispatch, tomorrow: Day, edit rng: Rng) -> List<Demand> {
-  claim every demand in result { answers(demand, dispatch) }
+  claim every demand in result { is_prompted_by(demand, dispatch) }
 
   court = dispatch.author
   var suspicions = List<Demand>(), ambitions = List<Demand>()

@@ -8,7 +8,7 @@ import ./dispatch { Dispatch }
 import ./plan { Lineup, Plan }
 import ./protocol { Court }
 import ./ranking { slights_nobody, tally }
-import ./replies { agenda_after, answers, is_one_per_court }
+import ./replies { agenda_after, is_one_per_court, is_prompted_by }
 import ./win { is_win }
 
 // Replies come in the morning, the ceremonies fill the afternoon, and dispatches leave at night.
@@ -60,7 +60,7 @@ pub type Summit {
   claim every method {
     if @plan.day != old @plan.day {
       @agenda.demands.size <= [0, 2, 3, 5][Int(@plan.day)] and every demand in @agenda.demands {
-        answers(demand, Dispatch(old @plan, demand.court))
+        is_prompted_by(demand, Dispatch(old @plan, demand.court))
           and not demand.is_met(Plan { ..old @plan, day: @plan.day })
       }
     }

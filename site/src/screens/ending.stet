@@ -42,7 +42,7 @@ view History(plan: Plan, court: Court) {
       <h2>{volume.title}</h2>
       <p class="opening">{volume.opening}</p>
       <p class="evidence">{evidence(dispatch).join(" ")}</p>
-      <p><strong>{volume.moral}</strong></p>
+      <p><strong>{volume.conclusion}</strong></p>
       if footnote(dispatch) is some(note) { <p class="footnote">{note}</p> }
     </div>
   </article>

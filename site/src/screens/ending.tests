@@ -1,5 +1,5 @@
 import test_tabs { BrowserTab, css }
-import ../prose/reader { read_account, read_clause_about }
+import ../prose/reader { read_clause_about, read_facts }
 import ../rules/agenda { Agenda }
 import ../rules/dispatch { Event }
 import ../rules/plan { Lineup, Move }
@@ -89,7 +89,7 @@ test "after any summit, the five histories and the daybook are true of its Thurs
   for court in Court.all {
     history = "#history-{court.name}"
     dispatch = Dispatch(plan, court)
-    told = read_account(tab.texts(css("{history} .evidence")).join(" "), court, book(court).hero)
+    told = read_facts(tab.texts(css("{history} .evidence")).join(" "), court, book(court).hero)
     expect Set.of(told) == Set.of(dispatch.events)
     expect tab.texts(css("{history} .footnote")).first() == footnote(dispatch)
     expect tab.texts(css("{history} figcaption"))

@@ -1,7 +1,7 @@
 import json
 import test_tabs { css }
 import ../prose/letters { news }
-import ../prose/reader { is_fair_reading, read_account }
+import ../prose/reader { is_fair_reading, read_facts }
 import ../rules/agenda { Agenda }
 import ../rules/demands { Demand }
 import ../rules/dispatch { Dispatch }
@@ -78,7 +78,7 @@ test "on any morning, each court answers last night's letter, and its demand joi
   for court in Court.all {
     paragraphs = tab.texts(css("#letter-{court.name} p"))
     if summit.agenda.demands.first_where(made => made.court == court) is some(demand) {
-      told = read_account(news(Dispatch(held, court), held.day).join(" "), court, "I")
+      told = read_facts(news(Dispatch(held, court), held.day).join(" "), court, "I")
       expect is_fair_reading(paragraphs[1], told, held, court, demand.ceremony)
       expect paragraphs[2] == terms(demand)
     } else {

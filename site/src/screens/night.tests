@@ -1,5 +1,5 @@
 import test_tabs { css }
-import ../prose/reader { cut_gloat, is_eyewitness_truth, read_account, read_clause }
+import ../prose/reader { cut_gloat, is_eyewitness_truth, read_clause, read_facts }
 import ../rules/agenda { Agenda }
 import ../rules/dispatch { Event }
 import ../rules/ranking { standing }
@@ -70,7 +70,7 @@ test "on any night, each letter, its margin and its postscript are true of the a
   for author in Court.all {
     letter = "#letter-{author.name}"
     (words, past) = cut_gloat(tab.texts(css("{letter} .news")).join(" "))
-    told = read_account(words, author, "I")
+    told = read_facts(words, author, "I")
     expect Set.of(told) == Set.of(Dispatch(plan, author).events)
     expect past == gloat(summit, author)
 
