@@ -1,11 +1,11 @@
 // One ambassador's private count of the afternoon.
-import ../art/figures { Figure }
 import ../prose/lore { prize }
 import ../prose/names { capitalized, court_name }
 import ../rules/customs { custom_of }
 import ../rules/plan { Plan }
 import ../rules/protocol { Ceremony, Court }
-import ../rules/ranking { Standing, honor, ranking, standing, tally }
+import ../rules/ranking { honor, ranking, standing, tally }
+import ./nameplate { Nameplate }
 
 // The most that anyone can earn is 20, which then fills a bar.
 const percent_per_honor = 5
@@ -27,24 +27,6 @@ pub view Ledger(plan: Plan, judge: Court, on_stage: Ceremony) {
       }
     </ol>
   </section>
-}
-
-pub view Nameplate(court: Court, standing: Standing) {
-  <header>
-    <div class="cameo"><Figure court={court} standing={standing} is_bust/></div>
-    <div>
-      <h2>{court_name(court)}</h2>
-      <Verdict standing={standing}/>
-    </div>
-  </header>
-}
-
-view Verdict(standing: Standing) {
-  match standing {
-    :first => <p class="verdict good">"Counts himself first"</p>
-    :level_with(rival) => <p class="verdict level">"Level with {court_name(rival)}"</p>
-    :below(rival) => <p class="verdict bad">"Below {court_name(rival)}!"</p>
-  }
 }
 
 view Customs(plan: Plan, judge: Court, on_stage: Ceremony) {

@@ -9,7 +9,7 @@ import ../rules/plan { Plan }
 import ../rules/protocol { Court }
 import ../rules/ranking { puts_everyone_first, slights_nobody }
 import ../rules/summit { Summit }
-import ./ledger { Nameplate }
+import ./nameplate { Nameplate }
 import ./stationery { Choices, Headline, Letter, Mailbag }
 
 fn outcome(plan: Plan, is_agreed: Bool) -> Text {
