@@ -1,6 +1,13 @@
 @import "stet/look";
 
-/* This sheet has what the screens share. Each screen's own rules are beside its code. */
+/* This sheet has what the screens share. Each screen's own rules are beside its code.
+
+   A breakpoint in rem moves with the browser's font. Use one where words can neither wrap nor stop
+   growing, so that something has to make way for them, as in the masthead or a dialog.
+
+   A breakpoint in px stays put. Use one to choose a layout for the window, where what's inside
+   copes with a larger font by itself, as letters do by wrapping and the tabs and the stage's labels
+   do by growing no more. */
 @palette { color: #e2b64f; gray: warm }
 
 :root {

@@ -1,9 +1,9 @@
-// The backdrops, 1000 by 420. Each has a room with five places, and the peacocks to the right of
-// it.
+// The backdrops. Each has a room with five places, and the peacocks to the right of it.
 import ../rules/protocol { Ceremony, Place }
 import ./props { Prop }
 
 pub const stage_width = 1000
+pub const stage_height = 420
 pub const place_width = 125
 pub const peacocks_x = 895
 
@@ -19,7 +19,7 @@ table wall_color(ceremony: Ceremony) -> Literal {
 }
 
 pub view Scenery(ceremony: Ceremony) {
-  <svg class="figure ink" viewBox="0 0 {stage_width} 420" aria-hidden="true">
+  <svg class="figure ink" viewBox="0 0 {stage_width} {stage_height}" aria-hidden="true">
     <Peacocks/>
     <path d="M0 0h820v310H0z" fill={wall_color(ceremony)} stroke="none"/>
     if ceremony != :gate { <Paneling/> }

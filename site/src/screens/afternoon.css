@@ -16,8 +16,8 @@ h1 { font-size: 1.65rem; line-height: 1.3 }
   gap: clamp(0.35rem, 1vw, 0.7rem);
 }
 
-/* The stage is 42% as high as it's wide, and is never higher than the window. */
-.theater { width: 100%; max-width: calc(100svh / 0.42); margin-inline: auto }
+/* The stage is never higher than the window. Its height is its width times --stage-shape. */
+.theater { width: 100%; max-width: calc(100svh / var(--stage-shape)); margin-inline: auto }
 .theater :global([role="tabpanel"]) { margin: 0; padding: 0 }
 
 /* On a narrow screen, the stage stays in sight while the ledgers scroll under it. */
@@ -28,7 +28,9 @@ h1 { font-size: 1.65rem; line-height: 1.3 }
 @media (max-width: 960px) and (orientation: portrait) {
   .theater { position: sticky; top: 0; z-index: 5; background: var(--baize); box-shadow: 0 6px 10px #0006 }
 
-  /* A control that gets the focus comes out from under the stage. The count of cards may take two lines. */
-  .orders :focus-visible { scroll-margin-top: calc(42vw + 3rem) }
-  .frugal .orders :focus-visible { scroll-margin-top: calc(42vw + 7.6rem) }
+  /* A control that gets the focus comes out from under the stage and its bars. Those are the tabs,
+     and in a frugal summit the count of cards, which may take two lines. */
+  .desk { --bars-height: 3rem }
+  .desk.frugal { --bars-height: 7.6rem }
+  .orders :focus-visible { scroll-margin-top: calc(100vw * var(--stage-shape) + var(--bars-height)) }
 }

@@ -1,6 +1,7 @@
 // The screen on which a day's ceremonies are arranged.
 import icons { Icon }
 import widgets/tabs
+import ../art/scenery { stage_height, stage_width }
 import ../game
 import ../prose/lore { ceremony_brief }
 import ../prose/names { business, day_name }
@@ -13,10 +14,13 @@ import ./purse { Purse }
 import ./sight { bring_into_sight }
 import ./stage { Stage }
 
+// How high the stage is for its width, which the layout needs to know.
+const stage_shape = F64(stage_height) / F64(stage_width)
+
 pub view Afternoon() {
   budget = game.summit.budget()
 
-  <div class="desk" class.frugal={budget is not none}>
+  <div class="desk" class.frugal={budget is not none} style.--stage-shape={stage_shape}>
     <div id="theater" class="theater">
       <CeremonyTabs
         plan={game.plan}
