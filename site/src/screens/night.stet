@@ -22,7 +22,11 @@ pub view Night() {
   day = game.plan.day
   is_agreed = game.summit.is_agreed()
 
-  <Headline eyebrow="{day_name(day)} night" title={outcome(game.plan, is_agreed)}>
+  <Headline
+    class="beside-buttons"
+    eyebrow="{day_name(day)} night"
+    title={outcome(game.plan, is_agreed)}
+  >
     "You steam open the dispatches. "
     if is_agreed {
       "There is not a lie among them, and all five will agree on {business(day)}."
@@ -30,12 +34,12 @@ pub view Night() {
       "These must never arrive. You can still call today a rehearsal."
     }
   </Headline>
-  <Mailbag>
+  <Mailbag class="beside-buttons">
     for author in Court.all {
       <DispatchLetter summit={game.summit} author={author}/>
     }
   </Mailbag>
-  <Choices>
+  <Choices class="way-on">
     <button class={if is_agreed { "ghost" } else { "primary" }} on.click={game.prepare()}>
       "Stage the day again"
     </button>
@@ -52,7 +56,7 @@ view DispatchLetter(summit: Summit, author: Court) {
   dispatch = Dispatch(plan, author)
   omissions = left_unsaid(plan, author).map(clause)
 
-  <Letter court={author}>
+  <Letter class="dispatch" court={author}>
     <Nameplate court={author} standing={dispatch.standing}/>
     <p><em>{salutation(author)}</em></p>
     <p>{preamble(author, plan.day)}</p>

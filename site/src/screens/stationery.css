@@ -65,15 +65,6 @@ article :global(.margin) { margin-top: auto; padding-top: 0.5rem; border-top: 1p
   .choices { flex-direction: column; align-items: stretch; margin-top: -2.8rem }
 }
 
-/* The night's letters are too long for that, so there the buttons get a margin of their own.
-   The heading keeps out of it too, so that it's centered over the letters. */
-@media (min-width: 900px) {
-  :global(.phase-night) .headline, :global(.phase-night) .mailbag { margin-right: 12.2rem }
-  :global(.phase-night) article { flex-basis: max(19.5rem, (100% - 2.9rem) / 3) }
-  :global(.phase-night) .choices { flex-direction: column; align-items: stretch; width: 11rem; margin-top: -2.8rem }
-  :global(.phase-night) .choices :global(button) { padding-inline: 0.5rem }
-}
-
 @keyframes arrive {
   from { opacity: 0; translate: 0 1.5rem }
 }
