@@ -5,13 +5,16 @@ import ../rules/dispatch { Event }
 import ../rules/ranking { standing }
 import ../rules/samples { Staging, middling_monday, summit_staged }
 import ../saves { made_up_save, open_save, open_summit }
-import ../steps { begin, please_everyone_on_monday, swap, true_verdicts }
+import ../steps { begin, ledger, please_everyone_on_monday, swap, true_verdicts }
 
 with test_tabs
 
+// This is README.md's example.
 test "a good Monday sends home five boasts" {
   tab = begin()
   please_everyone_on_monday(tab)
+  expect ledger(tab, :lull) == "Lull 11, Hrimm 6, Oum 6, Aubrenne 5, Karsk 2"
+  expect tab.texts(css(".verdict")) == List.filled(5, "Counts himself first")
   tab.click("Hold the ceremonies")
   expect tab.texts(css("h1")) == ["Everyone came first"]
   expect tab.is_focused(css("h1"))
