@@ -1,4 +1,4 @@
-import test_tabs { BrowserTab, css }
+import test_tabs { BrowserTab, css, open_tab }
 import ../prose/reader { read_clause_about, read_facts }
 import ../rules/agenda { Agenda }
 import ../rules/dispatch { Event }
@@ -62,7 +62,13 @@ test "a tie is signed, and is explained away in a footnote" {
 }
 
 test "a saved treaty that slights someone isn't believed" {
-  expect open_signed(Plan.draft(:thursday)).is_visible("Receive the ambassadors")
+  forged = made_up_save(:signed, Plan.draft(:thursday), Agenda(:thursday))
+  expect open_save(forged).is_visible("Receive the ambassadors")
+
+  // Nor is it by a tab that's open already, and hears of it.
+  tab = open_tab("/", browser: "other")
+  tab.store(:local, "summit", forged)
+  expect tab.is_visible("Receive the ambassadors")
 }
 
 test "a day that was won with a tie isn't counted among the triumphs" {
